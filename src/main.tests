@@ -1,0 +1,81 @@
+// These tests run the real main on a simulated network, disk and clock.
+import tasks
+import server/scenarios {
+  checkpoint, power_loss, send_sigterm, set_disk_fault, start, udp_connect_to, write_bytes,
+}
+
+with scenarios
+
+fn with_server(scenario: fn()) {
+  scenarios.run(main, settings: ["--listen", "127.0.0.1:8090"], scenario)
+}
+
+// Returns the datagram that comes back, which is empty if none does.
+fn exchange(client: Str, datagram: [u8]) -> Text {
+  udp_connect_to(client, 8090)
+  write_bytes(client, datagram, 10s).bytes().utf8_lossy()
+}
+
+// Sends a request from the support tools, and returns the reply without its tag.
+fn ask(request: Str, client: Str = "agent") -> Text {
+  exchange(client, "7 {request}").trim_prefix("7 ").trim_end()
+}
+
+test "a reply carries its request's tag" {
+  with_server(() => {
+    expect exchange("agent", "0042 PRIORITY tv high 1\n") == "0042 OK priority=high revision=1\n"
+    expect exchange("agent", "43 DANCE") == "43 ERR syntax\n"
+  })
+}
+
+test "a datagram of another protocol gets no reply" {
+  with_server(() => {
+    expect exchange("stranger", "GET / HTTP/1.1") == ""
+    expect exchange("stranger", [0, 1, 255, 254]) == ""
+  })
+}
+
+test "an order can be repeated, and a late one doesn't undo a newer one" {
+  with_server(() => {
+    for _ in 0..2 {
+      expect ask("PRIORITY tv off 1") == "OK priority=off revision=1"
+    }
+
+    expect ask("PRIORITY tv high 2") == "OK priority=high revision=2"
+    expect ask("PRIORITY tv off 1") == "ERR stale priority=high revision=2"
+    expect ask("PRIORITY tv low 4") == "ERR stale priority=high revision=2"
+    expect ask("PRIORITY fan high 2") == "ERR stale priority=low revision=0"
+  })
+}
+
+test "when two agents give an order at once, one is told that it's stale" {
+  with_server(() => {
+    replies = simulate(only: [], () => {
+      tasks.map(["low", "high"], priority => ask("PRIORITY tv {priority} 1", client: priority))
+    })
+
+    expect replies == ["OK priority=low revision=1", "ERR stale priority=low revision=1"]
+      or replies == ["ERR stale priority=high revision=1", "OK priority=high revision=1"]
+  })
+}
+
+test "a confirmed order survives a power failure, and one that can't be saved isn't confirmed" {
+  with_server(() => {
+    expect ask("PRIORITY tv high 1") == "OK priority=high revision=1"
+    set_disk_fault(:full)
+    expect ask("PRIORITY tv low 2") == "ERR down"
+    set_disk_fault(:ok)
+
+    power_loss()
+    start([])
+    expect ask("PRIORITY tv low 1") == "ERR stale priority=high revision=1"
+  })
+}
+
+test "the box stops cleanly when it's told to" {
+  with_server(() => {
+    since = checkpoint()
+    send_sigterm()
+    expect since.exit_codes() == [0]
+  })
+}

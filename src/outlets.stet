@@ -1,0 +1,30 @@
+// The box's outlets, and the priorities that callers give them.
+
+pub table Outlet | is_lamp: Bool | first_priority: Priority {
+  lamp1          | true          | :normal
+  lamp2          | true          | :normal
+  phone          | false         | :high
+  radio          | false         | :normal
+  tv             | false         | :normal
+  fan            | false         | :low
+}
+
+pub type Priority = off | low | normal | high
+
+pub type Revision = Int where 0 <= it
+
+// An outlet's priority, and the number of orders that have set it.
+pub data Setting { priority: Priority, revision: Revision = 0 }
+
+// An order names the revision that it makes, since datagrams can be repeated and reordered. Returns
+// whether the order is now in force, which is also true of a repeat of the latest one.
+pub fn Setting.obey(edit self, order: Setting) -> Bool {
+  claim result == (order.revision == old @revision + 1 or order == old self)
+  claim self == if result { order } else { old self }
+
+  // A late order never undoes a newer one.
+  claim if order.revision <= old @revision { self == old self }
+
+  if order.revision - 1 == @revision { self = order }
+  self == order
+}

@@ -1,0 +1,57 @@
+// Answers each datagram with at most one. A change gets its reply only once it's on disk.
+import net
+import tasks
+import server/rules
+import ./outlets { Outlet, Setting }
+import ./protocol { Request }
+import ./state { database }
+
+// More requests than this wait in the socket's buffer, and are lost once that's full.
+const max_requests_at_once = 64
+
+data Datagram { sender: net.Peer, bytes: List<u8> }
+
+// Serves until it's canceled or the socket fails.
+pub fn serve(socket: net.Socket) {
+  tasks.workers<Datagram>(
+    max_tasks: max_requests_at_once,
+    limits: tasks.request_limits,
+    () => next_datagram(socket),
+    datagram => {
+      // If the reply is lost, the client asks again.
+      if reply_to(datagram.bytes) is some(reply) { _ = Udp.reply(socket, datagram.sender, reply) }
+    },
+  )
+}
+
+fn next_datagram(socket: net.Socket) -> tasks.Next<Datagram> {
+  var bytes = List<u8>()
+  match Udp.receive(socket, edit bytes, protocol.max_datagram_size) {
+    :ok(_, sender) => :ok(Datagram { sender, bytes })
+    :refused | :timed_out => :not_yet
+    :closed | :canceled | :malformed => :done
+  }
+}
+
+fn reply_to(datagram: [u8]) -> Text? {
+  envelope = try protocol.open_envelope(datagram)
+  request = protocol.parse(envelope.words) else return "{envelope.tag} ERR syntax\n"
+  answer = carry_out(request) catch e {
+    Log.line("can't save a change: {e}")
+    "ERR down"
+  }
+
+  "{envelope.tag} {answer}\n"
+}
+
+fn carry_out(request: Request) -> Text {
+  match request {
+    :set_priority(outlet, order) => set_priority(outlet, order)
+  }
+}
+
+fn set_priority(outlet: Outlet, order: Setting) -> Text {
+  setting = database.change(rules.no_caller(), (state, _) => state.give_order(outlet, order))
+  verdict = if setting == order { "OK" } else { "ERR stale" }
+  "{verdict} priority={setting.priority.name} revision={setting.revision}"
+}
