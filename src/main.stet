@@ -1,4 +1,4 @@
-// solarbox --listen HOST:PORT [--data DIR]
+// SUPPORT_TOKEN=… FEED_TOKEN=… solarbox --listen HOST:PORT [--data DIR]
 //
 // Plays a household's solar control box, over UDP. README.md describes the protocol.
 import cli
@@ -7,6 +7,7 @@ import serving
 import system
 import tasks
 import server/saved_state
+import ./access
 import ./state { database }
 import ./talk
 
@@ -16,13 +17,13 @@ data Options is cli.Cli {
   data: cli.File?,      // the folder that holds the box's memory (data by default)
 }
 
-fn serve_until_stopped(address: net.Address) {
+fn serve_until_stopped(address: net.Address, tokens: access.Tokens) {
   _serving = serving.begin()
   socket = net.listen_udp(address.host, address.port)
   Console.line("ready")
   was_told_to_stop = tasks.cancel_when(
     () => {
-      talk.serve(socket)
+      talk.serve(socket, tokens)
       tasks.is_canceled()
     },
     () => { _ = Signal.wait_for_term() },
@@ -38,8 +39,9 @@ fn serve_until_stopped(address: net.Address) {
 fn main() {
   system.private_file_modes()  // A household's habits aren't for this machine's other users.
   options = cli.read<Options>("solarbox")
+  tokens = access.read_tokens()
   data: Path = options.data?.path() else "data"
   with saved_state.Store = database.open_in(data) {
-    database.upkeep().run(() => serve_until_stopped(options.listen))
+    database.upkeep().run(() => serve_until_stopped(options.listen, tokens))
   }
 }

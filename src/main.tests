@@ -6,8 +6,20 @@ import server/scenarios {
 
 with scenarios
 
+const support_token = "support-0123456789"
+const feed_token = "feed-0123456789abc"
+
 fn with_server(scenario: fn()) {
-  scenarios.run(main, settings: ["--listen", "127.0.0.1:8090"], scenario)
+  scenarios.run(
+    main,
+    settings: [
+      "--listen",
+      "127.0.0.1:8090",
+      "SUPPORT_TOKEN={support_token}",
+      "FEED_TOKEN={feed_token}",
+    ],
+    scenario,
+  )
 }
 
 // Returns the datagram that comes back, which is empty if none does.
@@ -18,13 +30,14 @@ fn exchange(client: Str, datagram: [u8]) -> Text {
 
 // Sends a request from the support tools, and returns the reply without its tag.
 fn ask(request: Str, client: Str = "agent") -> Text {
-  exchange(client, "7 {request}").trim_prefix("7 ").trim_end()
+  exchange(client, "{support_token} 7 {request}").trim_prefix("7 ").trim_end()
 }
 
 test "a reply carries its request's tag" {
   with_server(() => {
-    expect exchange("agent", "0042 PRIORITY tv high 1\n") == "0042 OK priority=high revision=1\n"
-    expect exchange("agent", "43 DANCE") == "43 ERR syntax\n"
+    expect exchange("agent", "{support_token} 0042 PRIORITY tv high 1\n")
+      == "0042 OK priority=high revision=1\n"
+    expect exchange("agent", "{support_token} 43 DANCE") == "43 ERR syntax\n"
   })
 }
 
@@ -32,7 +45,29 @@ test "a datagram of another protocol gets no reply" {
   with_server(() => {
     expect exchange("stranger", "GET / HTTP/1.1") == ""
     expect exchange("stranger", [0, 1, 255, 254]) == ""
+    expect exchange("another box", "123456789012 ERR denied\n") == ""
   })
+}
+
+test "an order needs the support tools' token" {
+  with_server(() => {
+    for token in ["a-guess-0123456789", feed_token] {
+      expect exchange("stranger", "{token} 1 PRIORITY tv off 1") == "1 ERR denied\n"
+    }
+
+    expect ask("PRIORITY tv high 1") == "OK priority=high revision=1"
+  })
+}
+
+test "the box won't start with a short token" {
+  scenarios.run(
+    main,
+    autostart: false,
+    settings: ["SUPPORT_TOKEN={support_token}", "FEED_TOKEN=short"],
+    () => {
+      expect scenarios.run_command("--listen 127.0.0.1:8090").exit_code == 2
+    },
+  )
 }
 
 test "an order can be repeated, and a late one doesn't undo a newer one" {

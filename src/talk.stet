@@ -2,6 +2,7 @@
 import net
 import tasks
 import server/rules
+import ./access { Tokens }
 import ./outlets { Outlet, Setting }
 import ./protocol { Request }
 import ./state { database }
@@ -12,14 +13,16 @@ const max_requests_at_once = 64
 data Datagram { sender: net.Peer, bytes: List<u8> }
 
 // Serves until it's canceled or the socket fails.
-pub fn serve(socket: net.Socket) {
+pub fn serve(socket: net.Socket, tokens: Tokens) {
   tasks.workers<Datagram>(
     max_tasks: max_requests_at_once,
     limits: tasks.request_limits,
     () => next_datagram(socket),
     datagram => {
       // If the reply is lost, the client asks again.
-      if reply_to(datagram.bytes) is some(reply) { _ = Udp.reply(socket, datagram.sender, reply) }
+      if reply_to(datagram.bytes, tokens) is some(reply) {
+        _ = Udp.reply(socket, datagram.sender, reply)
+      }
     },
   )
 }
@@ -33,15 +36,27 @@ fn next_datagram(socket: net.Socket) -> tasks.Next<Datagram> {
   }
 }
 
-fn reply_to(datagram: [u8]) -> Text? {
+fn reply_to(datagram: [u8], tokens: Tokens) -> Text? {
   envelope = try protocol.open_envelope(datagram)
-  request = protocol.parse(envelope.words) else return "{envelope.tag} ERR syntax\n"
-  answer = carry_out(request) catch e {
-    Log.line("can't save a change: {e}")
+  reply = answer(envelope, tokens) catch e {
+    Log.line("can't carry out a request: {e}")
     "ERR down"
   }
 
-  "{envelope.tag} {answer}\n"
+  "{envelope.tag} {reply}\n"
+}
+
+// Both refusals are shorter than a token, so a forged sender's address can't be used to flood
+// anyone.
+fn answer(envelope: protocol.Envelope, tokens: Tokens) -> Text {
+  // No request is carried out unless it came with the token of the caller who may make it.
+  claim before carry_out(request) {
+    Tokens.admits(_, request.caller(), envelope.token) returned true
+  }
+
+  parsed = protocol.parse(envelope.words) else return "ERR syntax"
+  if not tokens.admits(parsed.caller(), envelope.token) { return "ERR denied" }
+  carry_out(parsed)
 }
 
 fn carry_out(request: Request) -> Text {
