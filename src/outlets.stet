@@ -9,6 +9,17 @@ pub table Outlet | is_lamp: Bool | first_priority: Priority {
   fan            | false         | :low
 }
 
+pub const outlet_count = 6
+
+// One value for each outlet, at `Int(outlet)`.
+pub type PerOutlet<T> = [T; outlet_count]
+
+pub fn per_outlet<T: Plain>(value: fn(Outlet) -> T) -> PerOutlet<T> {
+  [value(:lamp1), value(:lamp2), value(:phone), value(:radio), value(:tv), value(:fan)]
+}
+
+expect per_outlet(outlet => outlet) == Outlet.all
+
 pub type Priority = off | low | normal | high
 
 pub type Revision = Int where 0 <= it

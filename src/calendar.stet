@@ -1,0 +1,61 @@
+// The box's clock, which counts minutes of the household's local time. Kenya has no summer time.
+import time
+
+pub const minutes_per_day = 24 * 60
+
+// From the start of 1970 to the end of 9999.
+pub type Minute = Int where 0 <= it <= time.max_millis / 60_000
+
+// Near the equator, it's dark from about 18:00 to 06:00 all year.
+const dusk_hour = 18
+pub const night_hours = 12
+
+// The hours since dusk.
+pub type NightHour = Int where 0 <= it < night_hours
+
+// Returns none in daylight.
+pub fn night_hour(minute: Minute) -> NightHour? {
+  spec hour = minute % minutes_per_day / 60
+  claim result
+    == if hour >= 18 { some(hour - 18) } else if hour < 6 { some(hour + 6) } else { none }
+
+  NightHour.of((minute / 60 - dusk_hour).floor_mod(24))
+}
+
+pub fn is_dawn(minute: Minute) -> Bool {
+  minute % minutes_per_day == (dusk_hour + night_hours - 24) * 60
+}
+
+pub fn date_of(minute: Minute) -> time.Date { time.Date.from_day_number(minute / minutes_per_day) }
+
+// Reads a time such as 2027-01-06T18:30.
+pub fn parse(text: Str) -> Minute? {
+  (date_text, rest) = text.cut('T')
+  date = try time.Date.parse(date_text)
+  clock_text = try rest
+  if clock_text.size != "18:30".size { return none }
+  clock = try time.TimeOfDay.parse(clock_text)
+  Minute.of(date.day_number() * minutes_per_day + clock.hour * 60 + clock.minute)
+}
+
+pub fn format(minute: Minute) -> Text {
+  "{date_of(minute)}T{(minute / 60 % 24).zero_pad(2)}:{(minute % 60).zero_pad(2)}"
+}
+
+expect parse("1970-01-02T01:05") == 1505
+expect is_dawn(6 * 60) and not is_dawn(6 * 60 - 1) and not is_dawn(18 * 60)
+
+test "a time is read back as it's written" (minute: Minute) {
+  expect parse(format(minute)) == minute
+}
+
+test "a time that's out of range or in another form is refused" {
+  text = each(
+    "1969-12-31T23:59",
+    "2027-02-29T10:00",
+    "2027-01-06T24:00",
+    "2027-01-06T10:00:30",
+    "2027-01-06",
+  )
+  expect parse(text) is none
+}

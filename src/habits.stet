@@ -1,0 +1,75 @@
+// Learns what a household usually needs at night. It goes by what was asked for and not by what was
+// delivered, or each cutoff would teach the box that less is needed.
+import arrays
+import server/store
+import ./calendar { night_hours, NightHour }
+import ./outlets { Outlet, outlet_count, per_outlet, PerOutlet }
+import ./units { Demand, Energy, watt_hour }
+
+const nights_remembered = 7
+
+// What each outlet asked for in each hour.
+data Night { hours: [PerOutlet<Energy>; night_hours] = [[0; outlet_count]; night_hours] }
+
+// A new box assumes 3 W for each lamp, until 23:00 and again from 05:00.
+fn factory_night() -> Night {
+  var night = Night {}
+  for hour in [0, 1, 2, 3, 4, 11] {
+    night.hours[hour] = per_outlet(outlet => if outlet.is_lamp { 3 * watt_hour } else { 0 })
+  }
+
+  night
+}
+
+fn Night.need(self, counted: PerOutlet<Bool>, from: NightHour) -> Energy {
+  var total: Energy = 0
+  for hour in @hours[from..] {
+    for index, energy in hour {
+      if counted[index] { total += energy }
+    }
+  }
+
+  total
+}
+
+pub const lamps: PerOutlet<Bool> = per_outlet(outlet => outlet.is_lamp)
+
+// The oldest night comes first.
+pub type Habits { nights: [Night; nights_remembered], tonight: Night = Night {} }
+
+pub Habits is store.Row
+
+pub fn Habits.new() -> Habits { Habits { nights: [factory_night(); nights_remembered] } }
+
+pub fn Habits.observe_minute(edit self, hour: NightHour, demands: PerOutlet<Demand>) {
+  for index, demand in demands { @tonight.hours[hour][index] += demand }
+}
+
+// A night with no lamp on is forgotten, so that a family back from a week away still has a reserve.
+pub fn Habits.end_night(edit self) {
+  night = replace(edit @tonight, Night {})
+  if night.need(lamps, 0) == 0 { return }
+  for index in 1..nights_remembered { @nights[index - 1] = @nights[index] }
+  @nights[nights_remembered - 1] = night
+}
+
+// The energy to keep for some outlets, from the start of an hour until dawn. It has a tenth to
+// spare.
+pub fn Habits.need(self, counted: PerOutlet<Bool>, from: NightHour) -> Energy {
+  usual = second_highest(arrays.map(@nights, night => night.need(counted, from)))
+  usual + usual / 10
+}
+
+// One party doesn't change what's usual, but a second one does.
+fn second_highest(needs: [Energy; nights_remembered]) -> Energy {
+  claim needs.count(need => need > result) <= 1
+  claim needs.count(need => need >= result) >= 2
+
+  var highest: Energy = 0, second: Energy = 0
+  for need in needs {
+    second = max(second, min(need, highest))
+    highest = max(highest, need)
+  }
+
+  second
+}

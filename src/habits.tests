@@ -1,0 +1,51 @@
+import ./units { watt }
+
+// Lives through nights on which one lamp burns 5 W for some hours from dusk.
+fn Habits.live(edit self, nights: Int, lamp_hours: Int, outlet: Outlet = :lamp1) {
+  demands = per_outlet<Demand>(each_outlet => if each_outlet == outlet { 5 * watt } else { 0 })
+  for _ in 0..nights {
+    for minute in 0..lamp_hours * 60 { @observe_minute(minute / 60, demands) }
+    @end_night()
+  }
+}
+
+fn with_spare(watt_hours: Int) -> Int { watt_hours * watt_hour * 11 / 10 }
+
+test "a new box keeps energy for two lamps, and less as the night goes on" {
+  habits = Habits()
+  expect habits.need(lamps, 0) == with_spare(36)
+  expect habits.need(lamps, 3) == with_spare(18)
+  expect habits.need(lamps, 11) == with_spare(6)
+}
+
+test "a greater need is learned in two nights, so one party changes nothing" {
+  var habits = Habits()
+  habits.live(nights: 1, lamp_hours: 12)
+  expect habits.need(lamps, 0) == with_spare(36)
+  habits.live(nights: 1, lamp_hours: 10)
+  expect habits.need(lamps, 0) == with_spare(50)
+}
+
+test "a smaller need is learned in six nights" {
+  var habits = Habits()
+  habits.live(nights: 5, lamp_hours: 2)
+  expect habits.need(lamps, 0) == with_spare(36)
+  habits.live(nights: 1, lamp_hours: 2)
+  expect habits.need(lamps, 0) == with_spare(10)
+  expect habits.need(lamps, 2) == 0
+}
+
+test "a month away doesn't erase the habits" {
+  var habits = Habits()
+  habits.live(nights: 7, lamp_hours: 4)
+  habits.live(nights: 30, lamp_hours: 1, outlet: :fan)
+  expect habits.need(lamps, 0) == with_spare(20)
+}
+
+test "it doesn't matter which lamp is used on which night" {
+  var habits = Habits()
+  habits.live(nights: 1, lamp_hours: 10, outlet: :lamp1)
+  habits.live(nights: 1, lamp_hours: 10, outlet: :lamp2)
+  habits.live(nights: 5, lamp_hours: 1)
+  expect habits.need(lamps, 0) == with_spare(50)
+}
