@@ -22,6 +22,18 @@ expect per_outlet(outlet => outlet) == Outlet.all
 
 pub type Priority = off | low | normal | high
 
+// The higher the rank, the later an outlet is cut.
+pub fn rank(outlet: Outlet, priority: Priority) -> Int {
+  if priority is :off { 0 } else if outlet.is_lamp { 10 + Int(priority) } else { Int(priority) }
+}
+
+// No order puts an optional outlet ahead of a lamp that's switched on.
+pub proof fn lamps_come_first(lamp: Outlet, its: Priority, other: Outlet, others: Priority) {
+  claim if lamp.is_lamp and its is not :off and not other.is_lamp {
+    rank(lamp, its) > rank(other, others)
+  }
+}
+
 pub type Revision = Int where 0 <= it
 
 // An outlet's priority, and the number of orders that have set it.

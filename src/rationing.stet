@@ -1,0 +1,167 @@
+// Decides which outlets have power for one minute.
+import ./battery { Battery, Capacity, Charge }
+import ./outlets { Outlet, per_outlet, PerOutlet, Priority }
+import ./panel
+import ./units { Demand, Energy }
+
+// What the box knows of one outlet.
+pub data Socket {
+  priority: Priority,
+  demand: Demand,
+  held: Energy = 0,             // what's kept for higher priorities of its own kind
+  cut_under: Priority? = none,  // if it's off, the priority that it had when it was cut
+}
+
+pub data Situation {
+  battery: Battery,
+  solar: panel.Output,
+  lighting_reserve: Energy,
+  sockets: PerOutlet<Socket>,
+}
+
+// All that one outlet was judged by. `load` is the demand of the outlets of its rank or higher, and
+// `reserve` is 0 for a lamp, since the lighting reserve isn't kept from those.
+pub data Reading {
+  priority: Priority,
+  demand: Demand,
+  load: Energy,
+  solar: panel.Output,
+  charge: Charge,
+  capacity: Capacity,
+  floor: Charge,
+  reserve: Energy,
+  held: Energy,
+}
+
+pub type Cause =
+  | order      // A caller switched it off.
+  | floor      // It would have taken the battery below its protective floor.
+  | reserve    // It would have used the lighting reserve.
+  | priority   // It would have used what's kept for outlets of a higher priority.
+  | outranked  // A more important outlet was waiting for power.
+
+pub type Verdict = on | cut(Cause) | still_off
+
+// An outlet that was cut waits for this share of the battery on top, or it would flicker.
+const restart_divisor = 20
+
+// Whether the minute would leave this much above the floor. A worn battery may never hold that
+// much, so it's also enough that the battery stays full.
+fn Reading.leaves(self, kept: Energy) -> Bool {
+  @charge + @solar - @load - @floor >= min(kept, @capacity - @floor)
+}
+
+fn Reading.objection(self) -> Cause? {
+  if @priority is :off { return :order }
+  if not @leaves(0) { return :floor }
+  if not @leaves(@reserve) { return :reserve }
+  if not @leaves(@reserve + @held) { return :priority }
+  none
+}
+
+fn Situation.socket(self, outlet: Outlet) -> Socket { @sockets[Int(outlet)] }
+
+fn Situation.rank(self, outlet: Outlet) -> Int { outlets.rank(outlet, @socket(outlet).priority) }
+
+pub fn Situation.reading(self, outlet: Outlet) -> Reading {
+  socket = @socket(outlet)
+  Reading {
+    priority: socket.priority,
+    demand: socket.demand,
+    load: Outlet.all.sum(other => if @rank(other) >= @rank(outlet) {
+      @socket(other).demand
+    } else {
+      0
+    }),
+    solar: @solar,
+    charge: @battery.charge,
+    capacity: @battery.capacity,
+    floor: @battery.floor(),
+    reserve: if outlet.is_lamp { 0 } else { @lighting_reserve },
+    held: socket.held,
+  }
+}
+
+// A new priority waives the wait for a restart, so that an agent's order takes effect at once.
+fn Situation.can_afford(self, outlet: Outlet) -> Bool {
+  socket = @socket(outlet)
+  reading = @reading(outlet)
+  margin = if socket.cut_under == socket.priority { reading.capacity / restart_divisor } else { 0 }
+  reading.objection() is none and reading.leaves(reading.reserve + reading.held + margin)
+}
+
+fn Situation.is_outranked(self, outlet: Outlet) -> Bool {
+  Outlet.all.any(other => {
+    @rank(other) > @rank(outlet) and @socket(other).demand > 0 and not @can_afford(other)
+  })
+}
+
+pub fn Situation.verdict(self, outlet: Outlet) -> Verdict {
+  socket = @socket(outlet)
+  if @can_afford(outlet) and not @is_outranked(outlet) { return :on }
+  if socket.cut_under is not none { return :still_off }
+
+  // With nothing plugged in, there's nothing to cut.
+  if socket.demand == 0 { return :on }
+  :cut(@reading(outlet).objection() else :outranked)
+}
+
+pub fn Situation.delivered(self, outlet: Outlet) -> Demand {
+  if @verdict(outlet) is :on { @socket(outlet).demand } else { 0 }
+}
+
+// What the outlets take between them.
+pub fn Situation.drawn(self) -> Energy {
+  spec left = @battery.charge + @solar - result
+
+  // **The floor** holds whatever the priorities are.
+  claim 5 * left >= @battery.capacity
+
+  // **The reserve.** If an optional outlet runs, the reserve is whole or the battery is full.
+  claim every outlet: Outlet {
+    if not outlet.is_lamp and @delivered(outlet) > 0 {
+      5 * (left - @lighting_reserve) >= @battery.capacity or left >= @battery.capacity
+    }
+  }
+
+  Outlet.all.sum(outlet => @delivered(outlet))
+}
+
+// No outlet runs while a more important one is refused.
+pub proof fn priorities_are_kept(situation: Situation, first: Outlet, second: Outlet) {
+  claim if situation.rank(first) > situation.rank(second) and situation.delivered(second) > 0 {
+    situation.delivered(first) == situation.socket(first).demand
+  }
+}
+
+// A cutoff's cause is true, and is the gravest one that is.
+pub proof fn causes_are_true(situation: Situation, outlet: Outlet) {
+  spec reading = situation.reading(outlet)
+  spec left = reading.charge + reading.solar - reading.load
+  claim if situation.verdict(outlet) is :cut(cause) {
+    (cause is :order) == (reading.priority is :off) and match cause {
+      :order => true
+      :floor => left < reading.floor
+      :reserve => reading.floor <= left < reading.floor + reading.reserve
+      :priority =>
+        reading.floor + reading.reserve <= left < reading.floor + reading.reserve + reading.held
+      :outranked => Outlet.all.any(other => {
+        situation.rank(other) > situation.rank(outlet)
+          and situation.socket(other).demand > situation.delivered(other)
+      })
+    }
+  }
+}
+
+// With enough for everything, and a twentieth of the battery to spare, only an order keeps an
+// outlet off.
+pub proof fn plenty_cuts_nothing(situation: Situation, outlet: Outlet) {
+  spec left =
+    situation.battery.charge + situation.solar - situation.sockets.sum(socket => socket.demand)
+  spec spare =
+    left - situation.battery.floor() - situation.lighting_reserve - situation.battery.capacity / 20
+  claim if situation.socket(outlet).priority is not :off
+      and situation.sockets.all(socket => socket.held <= spare) {
+    situation.verdict(outlet) is :on
+  }
+}

@@ -1,0 +1,69 @@
+import ./units { watt, watt_hour }
+
+// A night with a 3 W lamp and a 30 W television on. The floor is 48 Wh, and the reserve is 20 Wh.
+fn evening(charge_wh: Int) -> Situation {
+  var battery = Battery()
+  load = battery.charge - charge_wh * watt_hour
+  if battery.charge - load >= battery.floor() { battery.run(solar: 0, load) }
+  expect battery.charge == charge_wh * watt_hour
+
+  sockets = per_outlet(outlet => Socket {
+    priority: :normal,
+    demand: match outlet {
+      :lamp1 => 3 * watt
+      :tv => 30 * watt
+      else => 0
+    },
+  })
+
+  Situation { battery, solar: 0, lighting_reserve: 20 * watt_hour, sockets }
+}
+
+fn Situation.edit_socket(edit self, outlet: Outlet) -> edit Socket { @sockets[Int(outlet)] }
+
+test "the television is cut at the reserve, and the lamp only at the floor" {
+  expect evening(69).drawn() == 33 * watt
+  expect evening(68).verdict(:tv) == :cut(:reserve) and evening(68).drawn() == 3 * watt
+  expect evening(49).verdict(:lamp1) == :on
+  expect evening(48).verdict(:lamp1) == :cut(:floor) and evening(48).drawn() == 0
+}
+
+test "an outlet with nothing plugged in isn't cut" { expect evening(48).verdict(:fan) == :on }
+
+test "an outlet is cut before what's kept for a higher priority" {
+  var situation = evening(78)
+  situation.edit_socket(:tv).held = 10 * watt_hour
+  expect situation.verdict(:tv) == :cut(:priority)
+}
+
+test "an order cuts an outlet however full the battery is" {
+  var situation = evening(240)
+  situation.edit_socket(:lamp1).priority = :off
+  expect situation.verdict(:lamp1) == :cut(:order) and situation.verdict(:tv) == :on
+}
+
+test "an outlet that was cut waits for 12 Wh more, unless it has a new priority" {
+  var short = evening(80), enough = evening(81)
+  short.edit_socket(:tv).cut_under = :normal
+  enough.edit_socket(:tv).cut_under = :normal
+  expect short.verdict(:tv) == :still_off and enough.verdict(:tv) == :on
+
+  short.edit_socket(:tv).priority = :high
+  expect short.verdict(:tv) == :on
+}
+
+test "the television doesn't run while a lamp waits to restart" {
+  var situation = evening(55)
+  situation.lighting_reserve = 0
+  situation.edit_socket(:lamp1).cut_under = :normal
+  expect situation.verdict(:lamp1) == :still_off and situation.verdict(:tv) == :cut(:outranked)
+}
+
+test "when the reserve is more than the battery holds, the television runs only on spare sun" {
+  var situation = evening(240)
+  situation.lighting_reserve = 500 * watt_hour
+  situation.solar = 33 * watt
+  expect situation.verdict(:tv) == :on
+  situation.solar = 32 * watt
+  expect situation.verdict(:tv) == :cut(:reserve)
+}
