@@ -22,9 +22,12 @@ pub fn night_hour(minute: Minute) -> NightHour? {
   NightHour.of((minute / 60 - dusk_hour).floor_mod(24))
 }
 
-pub fn is_dawn(minute: Minute) -> Bool {
-  minute % minutes_per_day == (dusk_hour + night_hours - 24) * 60
+// Whether this is 05:59.
+pub fn ends_night(minute: Minute) -> Bool {
+  night_hour(minute) == night_hours - 1 and minute % 60 == 59
 }
+
+pub fn ends_day(minute: Minute) -> Bool { minute % minutes_per_day == minutes_per_day - 1 }
 
 pub fn date_of(minute: Minute) -> time.Date { time.Date.from_day_number(minute / minutes_per_day) }
 
@@ -43,7 +46,7 @@ pub fn format(minute: Minute) -> Text {
 }
 
 expect parse("1970-01-02T01:05") == 1505
-expect is_dawn(6 * 60) and not is_dawn(6 * 60 - 1) and not is_dawn(18 * 60)
+expect ends_night(6 * 60 - 1) and not ends_night(6 * 60) and not ends_night(5 * 60 - 1)
 
 test "a time is read back as it's written" (minute: Minute) {
   expect parse(format(minute)) == minute

@@ -2,7 +2,7 @@
 // delivered, or each cutoff would teach the box that less is needed.
 import arrays
 import server/store
-import ./calendar { night_hours, NightHour }
+import ./calendar { Minute, night_hours, NightHour }
 import ./outlets { Outlet, outlet_count, per_outlet, PerOutlet }
 import ./units { Demand, Energy, watt_hour }
 
@@ -21,11 +21,13 @@ fn factory_night() -> Night {
   night
 }
 
-fn Night.need(self, counted: PerOutlet<Bool>, from: NightHour) -> Energy {
+// What's still to come if tonight goes as this night did. Leaving out what's been used of this hour
+// makes the need fall smoothly. In hourly steps, it would switch outlets back on every hour.
+fn Night.need(self, counted: PerOutlet<Bool>, from: NightHour, tonight: Night) -> Energy {
   var total: Energy = 0
-  for hour in @hours[from..] {
-    for index, energy in hour {
-      if counted[index] { total += energy }
+  for hour in from..night_hours {
+    for index, energy in @hours[hour] {
+      if counted[index] { total += max(energy - tonight.hours[hour][index], 0) }
     }
   }
 
@@ -41,22 +43,24 @@ pub Habits is store.Row
 
 pub fn Habits.new() -> Habits { Habits { nights: [factory_night(); nights_remembered] } }
 
-pub fn Habits.observe_minute(edit self, hour: NightHour, demands: PerOutlet<Demand>) {
+pub fn Habits.observe(edit self, minute: Minute, demands: PerOutlet<Demand>) {
+  hour = calendar.night_hour(minute) else return
   for index, demand in demands { @tonight.hours[hour][index] += demand }
+  if calendar.ends_night(minute) { @end_night() }
 }
 
 // A night with no lamp on is forgotten, so that a family back from a week away still has a reserve.
-pub fn Habits.end_night(edit self) {
+fn Habits.end_night(edit self) {
   night = replace(edit @tonight, Night {})
-  if night.need(lamps, 0) == 0 { return }
+  if night.need(lamps, 0, Night {}) == 0 { return }
   for index in 1..nights_remembered { @nights[index - 1] = @nights[index] }
   @nights[nights_remembered - 1] = night
 }
 
-// The energy to keep for some outlets, from the start of an hour until dawn. It has a tenth to
-// spare.
+// The energy to keep for some outlets from now, which is in the hour `from`, until dawn. It has a
+// tenth to spare.
 pub fn Habits.need(self, counted: PerOutlet<Bool>, from: NightHour) -> Energy {
-  usual = second_highest(arrays.map(@nights, night => night.need(counted, from)))
+  usual = second_highest(arrays.map(@nights, night => night.need(counted, from, @tonight)))
   usual + usual / 10
 }
 

@@ -4,8 +4,9 @@ import ./units { watt }
 fn Habits.live(edit self, nights: Int, lamp_hours: Int, outlet: Outlet = :lamp1) {
   demands = per_outlet<Demand>(each_outlet => if each_outlet == outlet { 5 * watt } else { 0 })
   for _ in 0..nights {
-    for minute in 0..lamp_hours * 60 { @observe_minute(minute / 60, demands) }
-    @end_night()
+    for minute in 0..calendar.minutes_per_day {
+      @observe(18 * 60 + minute, if minute < lamp_hours * 60 { demands } else { [0; outlet_count] })
+    }
   }
 }
 
@@ -48,4 +49,19 @@ test "it doesn't matter which lamp is used on which night" {
   habits.live(nights: 1, lamp_hours: 10, outlet: :lamp2)
   habits.live(nights: 5, lamp_hours: 1)
   expect habits.need(lamps, 0) == with_spare(50)
+}
+
+test "a lamp that's left on all day counts only for the night" {
+  var habits = Habits()
+  habits.live(nights: 2, lamp_hours: 24)
+  expect habits.need(lamps, 0) == with_spare(60)
+}
+
+test "what's been used of this hour is no longer needed, but using more takes nothing from later" {
+  var habits = Habits()
+  demands = per_outlet<Demand>(outlet => if outlet is :lamp1 { 6 * watt } else { 0 })
+  for minute in 0..20 { habits.observe(18 * 60 + minute, demands) }
+  expect habits.need(lamps, 0) == with_spare(34)
+  for minute in 20..59 { habits.observe(18 * 60 + minute, demands) }
+  expect habits.need(lamps, 0) == with_spare(33)
 }

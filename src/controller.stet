@@ -1,0 +1,156 @@
+// The box itself, with its panel and its battery, a minute at a time.
+import server/store
+import ./battery { Battery }
+import ./calendar { Minute, NightHour }
+import ./habits { Habits }
+import ./outlets { Outlet, outlet_count, per_outlet, PerOutlet, Priority, rank }
+import ./panel { Panel }
+import ./rationing { Cause, Reading, Situation, Socket }
+import ./units { Demand, Energy, Sunshine }
+
+pub data Conditions { sunshine: Sunshine, demands: PerOutlet<Demand> }
+
+pub data Cutoff { cause: Cause, reading: Reading }
+
+pub type Switching = cut(Cutoff) | restored
+
+// What happened in one minute.
+pub data Step {
+  solar: panel.Output,
+  delivered: PerOutlet<Demand>,
+  switchings: PerOutlet<Switching?>,
+}
+
+pub type Controller {
+  pub readonly battery: Battery = Battery(),
+  panel: Panel = Panel(),
+  habits: Habits = Habits(),
+  cut_under: PerOutlet<Priority?> = [none; outlet_count],
+  discharged_today: Energy = 0,
+}
+
+pub Controller is store.Row
+
+pub fn Controller.new() -> Controller { Controller {} }
+
+pub fn Controller.is_cut(self, outlet: Outlet) -> Bool { @cut_under[Int(outlet)] is not none }
+
+pub fn Controller.wipe_panel(edit self) { @panel.wipe() }
+
+// By day, the box saves for the whole of the coming night.
+fn first_hour_to_cover(minute: Minute) -> NightHour { calendar.night_hour(minute) else 0 }
+
+// This takes no priorities, so no order can shrink it, not even one that switches a lamp off.
+pub fn Controller.lighting_reserve(self, minute: Minute) -> Energy {
+  @habits.need(habits.lamps, first_hour_to_cover(minute))
+}
+
+// What's kept from an outlet for those of its own kind that have a higher priority.
+pub fn Controller.held_from(
+  self,
+  outlet: Outlet,
+  minute: Minute,
+  priorities: PerOutlet<Priority>,
+) -> Energy {
+  ahead = per_outlet(other => {
+    other.is_lamp == outlet.is_lamp
+      and rank(other, priorities[Int(other)]) > rank(outlet, priorities[Int(outlet)])
+  })
+
+  @habits.need(ahead, first_hour_to_cover(minute))
+}
+
+pub fn Controller.step(
+  edit self,
+  minute: Minute,
+  conditions: Conditions,
+  priorities: PerOutlet<Priority>,
+) -> Step {
+  // The battery pays for all that the outlets get.
+  claim @battery.charge
+    == min(old @battery.charge + result.solar - result.delivered.sum(), @battery.capacity)
+
+  // **The reserve.** If an optional outlet ran, the reserve is whole or the battery is full.
+  claim every outlet: Outlet {
+    if not outlet.is_lamp and result.delivered[Int(outlet)] > 0 {
+      5 * (@battery.charge - (old self).lighting_reserve(minute)) >= @battery.capacity
+        or @battery.charge == @battery.capacity
+    }
+  }
+
+  // **Once.** An outlet gets all that it asks for unless it's cut, and a cutoff or a restart is
+  // reported in just the minute that it happens.
+  claim every outlet: Outlet {
+    result.delivered[Int(outlet)]
+      == if @is_cut(outlet) { 0 } else { conditions.demands[Int(outlet)] }
+  }
+
+  claim every outlet: Outlet {
+    (result.switchings[Int(outlet)] is some(:cut(_)))
+      == (@is_cut(outlet) and not (old self).is_cut(outlet))
+  }
+
+  claim every outlet: Outlet {
+    (result.switchings[Int(outlet)] is some(:restored))
+      == ((old self).is_cut(outlet) and not @is_cut(outlet))
+  }
+
+  // A cutoff's reading is of that outlet, in that minute.
+  claim every outlet: Outlet {
+    if result.switchings[Int(outlet)] is some(:cut(cutoff)) {
+      cutoff.reading.charge == old @battery.charge
+        and cutoff.reading.solar == result.solar
+        and cutoff.reading.demand == conditions.demands[Int(outlet)]
+        and cutoff.reading.priority == priorities[Int(outlet)]
+    }
+  }
+
+  situation = @situation(minute, conditions, priorities)
+  verdicts = per_outlet(outlet => situation.verdict(outlet))
+  drawn = situation.drawn()
+  @battery.run(situation.solar, drawn)
+  @discharged_today += max(drawn - situation.solar, 0)
+
+  switchings = per_outlet<Switching?>(outlet => match verdicts[Int(outlet)] {
+    :on if @is_cut(outlet) => some(:restored)
+    :cut(cause) => some(:cut(Cutoff { cause, reading: situation.reading(outlet) }))
+    :on | :still_off => none
+  })
+
+  @cut_under = per_outlet<Priority?>(outlet => match verdicts[Int(outlet)] {
+    :on => none
+    :cut(_) => priorities[Int(outlet)]
+    :still_off => @cut_under[Int(outlet)]
+  })
+
+  @habits.observe(minute, conditions.demands)
+  if calendar.ends_day(minute) {
+    @battery.age_for_a_day(replace(edit @discharged_today, 0))
+    @panel.gather_dust_for_a_day()
+  }
+
+  Step {
+    solar: situation.solar,
+    delivered: per_outlet(outlet => situation.delivered(outlet)),
+    switchings,
+  }
+}
+
+fn Controller.situation(
+  self,
+  minute: Minute,
+  conditions: Conditions,
+  priorities: PerOutlet<Priority>,
+) -> Situation {
+  Situation {
+    battery: @battery,
+    solar: @panel.output(conditions.sunshine),
+    lighting_reserve: @lighting_reserve(minute),
+    sockets: per_outlet(outlet => Socket {
+      priority: priorities[Int(outlet)],
+      demand: conditions.demands[Int(outlet)],
+      held: @held_from(outlet, minute, priorities),
+      cut_under: @cut_under[Int(outlet)],
+    }),
+  }
+}

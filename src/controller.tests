@@ -1,0 +1,93 @@
+import ./calendar { minutes_per_day }
+import ./units { watt, watt_hour }
+
+const dusk = 18 * 60
+const first_priorities: PerOutlet<Priority> = per_outlet(outlet => outlet.first_priority)
+
+// What each outlet asks for, in watts, and how many hours from dusk it does.
+type Watts = Int where 0 <= it <= 60
+type Hours = Int where 0 <= it <= 12
+data Use { watts: Watts = 0, hours: Hours = 0 }
+type Evening = PerOutlet<Use>
+
+fn evening(uses: [(Outlet, Watts, Hours)]) -> Evening {
+  var all: Evening = [Use {}; outlet_count]
+  for (outlet, watts, hours) in uses { all[Int(outlet)] = Use { watts, hours } }
+  all
+}
+
+// Runs from one dusk to the next, and returns the cutoffs, each with its time of day.
+fn Controller.live(
+  edit self,
+  uses: Evening,
+  sunshine: Sunshine = 1000,
+  priorities: PerOutlet<Priority> = first_priorities,
+) -> List<(Outlet, Text, Cause)> {
+  var cutoffs = List<(Outlet, Text, Cause)>()
+  for elapsed in 0..minutes_per_day {
+    conditions = Conditions {
+      sunshine: if elapsed >= 12 * 60 { sunshine } else { 0 },
+      demands: per_outlet<Demand>(outlet => {
+        use = uses[Int(outlet)]
+        if elapsed < use.hours * 60 { use.watts * watt } else { 0 }
+      }),
+    }
+
+    step = @step(dusk + elapsed, conditions, priorities)
+    for outlet in Outlet.all {
+      if step.switchings[Int(outlet)] is some(:cut(cutoff)) {
+        cutoffs.push((outlet, calendar.format(dusk + elapsed).last_bytes(5), cutoff.cause))
+      }
+    }
+  }
+
+  cutoffs
+}
+
+test "once the box has learned that the lamp burns all night, the television goes off earlier" {
+  var controller = Controller()
+  uses = evening([(:lamp1, 8, 12), (:tv, 40, 6)])
+  first_night = controller.live(uses)
+  expect first_night.map(cutoff => (cutoff.0, cutoff.2)) == [(:tv, :reserve), (:lamp1, :floor)]
+  expect first_night[0].1 == "21:39"  // 175.5 Wh at 48 W, which leaves the factory's 16.5 Wh
+
+  // The reserve is now 105.6 Wh. The other 86.4 Wh would last 132 minutes, but for two days of
+  // wear.
+  _ = controller.live(uses)
+  expect controller.live(uses) == [(:tv, "20:11", :reserve)]
+  expect not controller.is_cut(:tv)
+}
+
+test "the fan goes off early enough for the television to last" {
+  var controller = Controller()
+  uses = evening([(:lamp1, 3, 5), (:tv, 20, 5), (:fan, 30, 5)])
+
+  // Until the factory's nights are forgotten, what's kept for lamp2 is handed back hour by hour.
+  for _ in 0..6 { _ = controller.live(uses) }
+  expect controller.live(uses).map(cutoff => (cutoff.0, cutoff.2)) == [(:fan, :priority)]
+}
+
+test "a day ages the battery by what it gave" {
+  var controller = Controller()
+  _ = controller.live(evening([(:tv, 25, 4)]))
+  expect controller.battery.capacity == battery.new_capacity - 1440 - 100 * watt_hour / 2500
+}
+
+// This is the harm that the reserve is for. The lamps take at most 10 W × 12 h of the 192 Wh.
+type LampWatts = Int where 1 <= it <= 5
+
+test "the usual lights last until dawn, whatever else is plugged in and whatever its priority" (
+  lamps: [(LampWatts, Hours); 2],
+  others: Evening,
+  orders: PerOutlet<Priority>,
+) {
+  var controller = Controller(), usual = evening([]), greedy = others, priorities = orders
+  for index, (watts, hours) in lamps {
+    usual[index] = Use { watts, hours }
+    greedy[index] = usual[index]
+    priorities[index] = :normal
+  }
+
+  for _ in 0..2 { _ = controller.live(usual) }
+  expect controller.live(greedy, priorities: priorities).all(cutoff => not cutoff.0.is_lamp)
+}
