@@ -33,6 +33,11 @@ fn ask(request: Str, client: Str = "agent") -> Text {
   exchange(client, "{support_token} 7 {request}").trim_prefix("7 ").trim_end()
 }
 
+// The same, from the feed.
+fn feed(stretch: Str, client: Str = "feed") -> Text {
+  exchange(client, "{feed_token} 7 RUN {stretch}").trim_prefix("7 ").trim_end()
+}
+
 test "a reply carries its request's tag" {
   with_server(() => {
     expect exchange("agent", "{support_token} 0042 PRIORITY tv high 1\n")
@@ -112,5 +117,42 @@ test "the box stops cleanly when it's told to" {
     since = checkpoint()
     send_sigterm()
     expect since.exit_codes() == [0]
+  })
+}
+
+test "the feed's token can only feed, and the support tools can't" {
+  with_server(() => {
+    expect ask("RUN 2027-01-06T18:00 60") == "ERR denied"
+    expect exchange("feed", "{feed_token} 1 STATUS") == "1 ERR denied\n"
+    expect ask("STATUS").starts_with("OK clock=unset charge=240.0 ")
+  })
+}
+
+test "the status shows an evening on which the television was cut" {
+  with_server(() => {
+    expect feed("2027-01-06T18:00 240 lamp1=3 lamp2=3 tv=50") == "OK clock=2027-01-06T22:00"
+    expect ask("STATUS") == """
+      OK clock=2027-01-06T22:00 charge=62.7 capacity=240.0 floor=48.0 reserve=13.2
+      lamp1 power=on priority=normal revision=0 held=0.0
+      lamp2 power=on priority=normal revision=0 held=0.0
+      phone power=on priority=high revision=0 held=0.0
+      radio power=on priority=normal revision=0 held=0.0
+      tv power=cut priority=normal revision=0 held=0.0
+      fan power=on priority=low revision=0 held=0.0
+      """
+  })
+}
+
+test "a stretch counts once, however it's repeated or reordered" {
+  with_server(() => {
+    for _ in 0..2 {
+      expect feed("2027-01-06T18:00 60 tv=10") == "OK clock=2027-01-06T19:00"
+    }
+
+    expect feed("2027-01-06T20:00 60 tv=30") == "ERR turn clock=2027-01-06T19:00"
+    expect feed("2027-01-06T18:00 60 tv=11") == "ERR turn clock=2027-01-06T19:00"
+    expect feed("2027-01-06T19:00 60 tv=20") == "OK clock=2027-01-06T20:00"
+    expect feed("2027-01-06T18:00 60 tv=10") == "ERR turn clock=2027-01-06T20:00"
+    expect ask("STATUS").contains(" charge=210.0 ")
   })
 }

@@ -1,6 +1,10 @@
 // Reads a datagram as a request. README.md describes the protocol.
 import ./access { Caller }
-import ./outlets { Outlet, Priority, Revision, Setting }
+import ./calendar { Minute }
+import ./controller { Conditions }
+import ./feed { Minutes, Stretch }
+import ./outlets { Outlet, outlet_count, per_outlet, PerOutlet, Priority, Revision, Setting }
+import ./units { Demand, Sunshine }
 
 // A datagram of this size crosses a mobile network in one piece.
 pub const max_datagram_size = 1200
@@ -10,12 +14,14 @@ const max_tag_size = 12
 // The reply begins with the request's tag, so that a client can tell which request it answers.
 pub data Envelope { token: Str, tag: Str, words: List<Str> }
 
-pub type Request = set_priority(Outlet, Setting)
+pub type Request = run(Stretch) | set_priority(Outlet, Setting) | query(Query)
+pub type Query = status
 
 // Who may make the request.
 pub fn Request.caller(self) -> Caller {
   match self {
-    :set_priority(_, _) => :support
+    :run(_) => :feed
+    :set_priority(_, _) | :query(_) => :support
   }
 }
 
@@ -31,6 +37,8 @@ pub fn open_envelope(datagram: [u8]) -> Envelope? {
 
 pub fn parse(words: [Str]) -> Request? {
   match words {
+    ["RUN", start, minutes, ..] => :run(try parse_stretch(start, minutes, words[3..]))
+    ["STATUS"] => :query(:status)
     ["PRIORITY", outlet, priority, revision] => :set_priority(
       try Outlet.from_name(outlet),
       Setting {
@@ -40,4 +48,33 @@ pub fn parse(words: [Str]) -> Request? {
     )
     else => none
   }
+}
+
+// Each field is `sun=N`, `OUTLET=WATTS` or `wiped`, and may come once.
+fn parse_stretch(start_text: Str, minutes_text: Str, fields: [Str]) -> Stretch? {
+  start = try calendar.parse(start_text)
+  minutes = try Minutes.of(try minutes_text.parse_digits(10))
+  var conditions = Conditions { sunshine: 0, demands: [0; outlet_count] }, is_wiped = false
+  var seen = Set<Text>()
+  for field in fields {
+    (name, value) = field.cut('=')
+    if not seen.add(name) { return none }
+    match (name, value) {
+      ("wiped", none) => is_wiped = true
+      ("sun", some(number)) => conditions.sunshine = try Sunshine.of(try number.parse_digits(10))
+      (_, some(watts)) =>
+        conditions.demands[Int(try Outlet.from_name(name))] = try parse_watts(watts)
+      (_, none) => return none
+    }
+  }
+
+  Stretch { start, end: try Minute.of(start + minutes), conditions, is_wiped }
+}
+
+// Reads watts with up to three decimals.
+fn parse_watts(text: Str) -> Demand? {
+  (whole, fraction) = text.cut('.')
+  decimals = fraction else "0"
+  if whole.is_empty() or not 1 <= decimals.size <= 3 { return none }
+  Demand.of(try "{whole}{decimals.pad_end(3, '0')}".parse_digits(10))
 }

@@ -1,9 +1,15 @@
 // The saved data, and the rules that every change to it has to follow.
 import server/saved_state
 import server/store
-import ./outlets { Outlet, Setting }
+import ./calendar { Minute }
+import ./controller { Controller }
+import ./feed { Stretch }
+import ./outlets { Outlet, per_outlet, PerOutlet, Priority, Setting }
 
 pub type State {
+  pub readonly controller: Controller = Controller(),
+  latest_stretch: Stretch? = none,
+
   // The key is an outlet's name. One that has had no order has no row.
   settings: store.Table<Text, Setting> = store.Table(),
 }
@@ -13,11 +19,22 @@ pub State is store.Tables
 pub const database = saved_state.Database<State>.new()
 
 pub State is saved_state.Stored {
-  fn rules(_before: State, _after: State, edit _tx: saved_state.Tx) {}
+  // This runs after every change, and nothing is saved if a rule is broken.
+  fn rules(before: State, after: State, edit tx: saved_state.Tx) {
+    clock_goes_on = before.clock() is none
+      or after.clock() is some(now) and before.clock() is some(then) and now >= then
+    tx.guard_rule("the clock never goes back", clock_goes_on)
+  }
 }
+
+// ## Orders
 
 pub fn State.setting(self, outlet: Outlet) -> Setting {
   @settings.get(outlet.name) else Setting { priority: outlet.first_priority }
+}
+
+pub fn State.priorities(self) -> PerOutlet<Priority> {
+  per_outlet(outlet => @setting(outlet).priority)
 }
 
 // Returns the outlet's setting afterward, which is `order` unless that was out of turn.
@@ -25,4 +42,28 @@ pub fn State.give_order(edit self, outlet: Outlet, order: Setting) -> Setting {
   var setting = @setting(outlet)
   if setting.obey(order) { @settings.put(outlet.name, setting) }
   setting
+}
+
+// ## Time
+
+// The next minute to be run. It's none until the first stretch.
+pub fn State.clock(self) -> Minute? { @latest_stretch?.end }
+
+// Runs the stretch if it's the next one. Returns false if it's neither that nor a repeat of the
+// latest.
+pub fn State.run(edit self, stretch: Stretch) -> Bool {
+  match feed.turn_of(stretch, @latest_stretch) {
+    :next => {}
+    :repeat => return true
+    :out_of_turn => return false
+  }
+
+  if stretch.is_wiped { @controller.wipe_panel() }
+  priorities = @priorities()
+  for minute in stretch.start..stretch.end {
+    _ = @controller.step(minute, stretch.conditions, priorities)
+  }
+
+  @latest_stretch = stretch
+  true
 }

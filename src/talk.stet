@@ -3,8 +3,10 @@ import net
 import tasks
 import server/rules
 import ./access { Tokens }
+import ./feed { Stretch }
 import ./outlets { Outlet, Setting }
 import ./protocol { Request }
+import ./queries
 import ./state { database }
 
 // More requests than this wait in the socket's buffer, and are lost once that's full.
@@ -61,8 +63,17 @@ fn answer(envelope: protocol.Envelope, tokens: Tokens) -> Text {
 
 fn carry_out(request: Request) -> Text {
   match request {
+    :run(stretch) => run(stretch)
     :set_priority(outlet, order) => set_priority(outlet, order)
+    :query(query) => queries.answer(database.state(), query)
   }
+}
+
+fn run(stretch: Stretch) -> Text {
+  database.change(rules.no_caller(), (state, _) => {
+    verdict = if state.run(stretch) { "OK" } else { "ERR turn" }
+    "{verdict} {queries.clock_field(state)}"
+  })
 }
 
 fn set_priority(outlet: Outlet, order: Setting) -> Text {

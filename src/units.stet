@@ -14,3 +14,15 @@ pub type Sunshine = Int where 0 <= it <= 1500
 pub type Demand = Int where 0 <= it <= 500 * watt
 
 pub type Permille = Int where 0 <= it <= 1000
+
+// In watt-hours, to the nearest tenth.
+pub fn format_energy(energy: Energy) -> Text { format_tenths(energy, watt_hour) }
+
+fn format_tenths(amount: Energy, unit: Int) -> Text {
+  tenths = (amount * 10 + unit / 2) / unit
+  "{tenths / 10}.{tenths % 10}"
+}
+
+expect format_energy(0) == "0.0"
+  and format_energy(599_000) == "10.0"
+  and format_energy(92_999) == "1.5"
