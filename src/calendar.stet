@@ -4,7 +4,8 @@ import time
 pub const minutes_per_day = 24 * 60
 
 // From the start of 1970 to the end of 9999.
-pub type Minute = Int where 0 <= it <= time.max_millis / 60_000
+pub const last_minute = time.max_millis / 60_000
+pub type Minute = Int where 0 <= it <= last_minute
 
 // Near the equator, it's dark from about 18:00 to 06:00 all year.
 const dusk_hour = 18

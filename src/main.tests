@@ -8,6 +8,7 @@ with scenarios
 
 const support_token = "support-0123456789"
 const feed_token = "feed-0123456789abc"
+const evening = "2027-01-06T18:00 240 lamp1=3 lamp2=3 tv=50"
 
 fn with_server(scenario: fn()) {
   scenarios.run(
@@ -130,7 +131,7 @@ test "the feed's token can only feed, and the support tools can't" {
 
 test "the status shows an evening on which the television was cut" {
   with_server(() => {
-    expect feed("2027-01-06T18:00 240 lamp1=3 lamp2=3 tv=50") == "OK clock=2027-01-06T22:00"
+    expect feed(evening) == "OK clock=2027-01-06T22:00"
     expect ask("STATUS") == """
       OK clock=2027-01-06T22:00 charge=62.7 capacity=240.0 floor=48.0 reserve=13.2
       lamp1 power=on priority=normal revision=0 held=0.0
@@ -154,5 +155,62 @@ test "a stretch counts once, however it's repeated or reordered" {
     expect feed("2027-01-06T19:00 60 tv=20") == "OK clock=2027-01-06T20:00"
     expect feed("2027-01-06T18:00 60 tv=10") == "ERR turn clock=2027-01-06T20:00"
     expect ask("STATUS").contains(" charge=210.0 ")
+  })
+}
+
+// The reply to `CUTOFFS tv` after `evening`.
+fn evening_cutoffs() -> Text {
+  "OK count=1\n2027-01-06T21:04 cause=reserve back=no priority=normal demand=50.0 load=56.0"
+    + " solar=0.0 charge=68.3 capacity=240.0 floor=48.0 reserve=19.4 held=0.0"
+}
+
+test "a cutoff is recorded once with its reading, however long it lasts, and across a restart" {
+  with_server(() => {
+    _ = feed(evening)
+    expect ask("CUTOFFS tv") == evening_cutoffs()
+    power_loss()
+    start([])
+
+    expect feed("2027-01-06T22:00 480 tv=50") == "OK clock=2027-01-07T06:00"
+    expect ask("CUTOFFS tv") == evening_cutoffs()
+    expect ask("CUTOFFS tv 2027-01-06T21:03") == "OK count=0"
+    expect ask("CUTOFFS radio") == "OK count=0"
+  })
+}
+
+test "cutoffs come in pages, newest first" {
+  with_server(() => {
+    for hour in 0..7 {
+      _ = ask("PRIORITY fan off {2 * hour + 1}")
+      _ = feed("2027-01-06T0{hour}:00 30 fan=1")
+      _ = ask("PRIORITY fan low {2 * hour + 2}")
+      _ = feed("2027-01-06T0{hour}:30 30 fan=1")
+    }
+
+    lines = ask("CUTOFFS fan").lines().map(line => Text(line))
+    expect lines[0] == "OK count=6 next=2027-01-06T00:00" and lines.size == 7
+    expect lines[1].starts_with("2027-01-06T06:00 cause=order back=2027-01-06T06:30 priority=off ")
+    expect lines[6].starts_with("2027-01-06T01:00 ")
+    expect ask("CUTOFFS fan 2027-01-06T00:00").starts_with("OK count=1\n2027-01-06T00:00 ")
+  })
+}
+
+test "copies of a stretch that arrive at once make one cutoff" {
+  with_server(() => {
+    replies = simulate(only: [], () => tasks.map_index(3, i => feed(evening, client: "feed-{i}")))
+    expect replies.all(reply => reply == "OK clock=2027-01-06T22:00")
+    expect ask("CUTOFFS tv") == evening_cutoffs()
+  })
+}
+
+// This runs many times, with a crash, a power loss or a bad disk at each write and sync in turn.
+test "whatever fails, a confirmed stretch is kept, and sending it again makes no second cutoff" {
+  with_server(() => {
+    reply = simulate(() => feed(evening))
+    if reply.starts_with("OK") { expect ask("CUTOFFS tv") == evening_cutoffs() }
+
+    expect feed(evening, client: "retry") == "OK clock=2027-01-06T22:00"
+    expect ask("CUTOFFS tv") == evening_cutoffs()
+    expect ask("STATUS").contains(" charge=62.7 ")
   })
 }

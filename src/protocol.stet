@@ -15,7 +15,7 @@ const max_tag_size = 12
 pub data Envelope { token: Str, tag: Str, words: List<Str> }
 
 pub type Request = run(Stretch) | set_priority(Outlet, Setting) | query(Query)
-pub type Query = status
+pub type Query = status | cutoffs(Outlet, through: Minute)
 
 // Who may make the request.
 pub fn Request.caller(self) -> Caller {
@@ -39,6 +39,8 @@ pub fn parse(words: [Str]) -> Request? {
   match words {
     ["RUN", start, minutes, ..] => :run(try parse_stretch(start, minutes, words[3..]))
     ["STATUS"] => :query(:status)
+    ["CUTOFFS", outlet, ..] =>
+      :query(:cutoffs(try Outlet.from_name(outlet), try parse_last_minute(words[2..])))
     ["PRIORITY", outlet, priority, revision] => :set_priority(
       try Outlet.from_name(outlet),
       Setting {
@@ -46,6 +48,15 @@ pub fn parse(words: [Str]) -> Request? {
         revision: try Revision.of(try revision.parse_digits(10)),
       },
     )
+    else => none
+  }
+}
+
+// A query that names no time is about the latest.
+fn parse_last_minute(words: [Str]) -> Minute? {
+  match words {
+    [] => calendar.last_minute
+    [text] => calendar.parse(text)
     else => none
   }
 }

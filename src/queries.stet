@@ -1,13 +1,17 @@
 // The replies to the requests that only read. Each has to fit in one datagram.
-import ./calendar
+import ./calendar { Minute }
+import ./cutoffs { Entry }
 import ./outlets { Outlet }
 import ./protocol { Query }
 import ./state { State }
-import ./units { format_energy }
+import ./units { format_energy, format_power }
+
+const cutoffs_per_page = 6
 
 pub fn answer(state: State, query: Query) -> Text {
   match query {
     :status => status(state)
+    :cutoffs(outlet, through) => cutoff_page(state, outlet, through)
   }
 }
 
@@ -34,4 +38,24 @@ fn status(state: State) -> Text {
   }
 
   reply
+}
+
+fn cutoff_page(state: State, outlet: Outlet, through: Minute) -> Text {
+  entries = state.cutoffs.latest(outlet, through, cutoffs_per_page + 1)
+  page = entries.first_items(cutoffs_per_page)
+  var reply = "OK count={page.size}"
+  if entries.get(cutoffs_per_page) is some(next) { reply.add(" next={calendar.format(next.at)}") }
+  for entry in page { reply.add("\n{cutoff_line(entry)}") }
+  reply
+}
+
+fn cutoff_line(entry: Entry) -> Text {
+  reading = entry.cutoff.reading
+  "{calendar.format(entry.at)} cause={entry.cutoff.cause.name}"
+    + " back={entry.back.map(minute => calendar.format(minute)) else "no"}"
+    + " priority={reading.priority.name} demand={format_power(reading.demand)}"
+    + " load={format_power(reading.load)} solar={format_power(reading.solar)}"
+    + " charge={format_energy(reading.charge)} capacity={format_energy(reading.capacity)}"
+    + " floor={format_energy(reading.floor)} reserve={format_energy(reading.reserve)}"
+    + " held={format_energy(reading.held)}"
 }

@@ -3,12 +3,14 @@ import server/saved_state
 import server/store
 import ./calendar { Minute }
 import ./controller { Controller }
+import ./cutoffs { CutoffLog }
 import ./feed { Stretch }
 import ./outlets { Outlet, per_outlet, PerOutlet, Priority, Setting }
 
 pub type State {
   pub readonly controller: Controller = Controller(),
   latest_stretch: Stretch? = none,
+  pub readonly cutoffs: CutoffLog = CutoffLog(),
 
   // The key is an outlet's name. One that has had no order has no row.
   settings: store.Table<Text, Setting> = store.Table(),
@@ -24,6 +26,7 @@ pub State is saved_state.Stored {
     clock_goes_on = before.clock() is none
       or after.clock() is some(now) and before.clock() is some(then) and now >= then
     tx.guard_rule("the clock never goes back", clock_goes_on)
+    cutoffs.guard_rules(before.cutoffs, after.cutoffs, after.controller, edit tx)
   }
 }
 
@@ -61,7 +64,12 @@ pub fn State.run(edit self, stretch: Stretch) -> Bool {
   if stretch.is_wiped { @controller.wipe_panel() }
   priorities = @priorities()
   for minute in stretch.start..stretch.end {
-    _ = @controller.step(minute, stretch.conditions, priorities)
+    step = @controller.step(minute, stretch.conditions, priorities)
+    for outlet in Outlet.all {
+      if step.switchings[Int(outlet)] is some(switching) {
+        @cutoffs.record(outlet, minute, switching)
+      }
+    }
   }
 
   @latest_stretch = stretch

@@ -18,6 +18,9 @@ pub type Permille = Int where 0 <= it <= 1000
 // In watt-hours, to the nearest tenth.
 pub fn format_energy(energy: Energy) -> Text { format_tenths(energy, watt_hour) }
 
+// In watts, to the nearest tenth.
+pub fn format_power(milliwatts: Energy) -> Text { format_tenths(milliwatts, watt) }
+
 fn format_tenths(amount: Energy, unit: Int) -> Text {
   tenths = (amount * 10 + unit / 2) / unit
   "{tenths / 10}.{tenths % 10}"

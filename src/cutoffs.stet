@@ -1,0 +1,62 @@
+// The record of cutoffs. Rows are only ever added.
+import server/saved_state
+import server/store
+import ./calendar { Minute }
+import ./controller { Controller, Cutoff, Switching }
+import ./outlets { Outlet }
+
+// An outlet's name, and the minute in which it was cut.
+type Key = (Text, Minute)
+
+data Restart { at: Minute }
+
+pub type CutoffLog {
+  cutoffs: store.Table<Key, Cutoff> = store.Table(),
+  restarts: store.Table<Key, Restart> = store.Table(),
+}
+
+pub CutoffLog is store.Tables
+
+pub fn CutoffLog.new() -> CutoffLog { CutoffLog {} }
+
+// `back` is when the power came back, if it has.
+pub data Entry { at: Minute, cutoff: Cutoff, back: Minute? }
+
+pub fn CutoffLog.record(edit self, outlet: Outlet, minute: Minute, switching: Switching) {
+  match switching {
+    :cut(cutoff) => @cutoffs.insert((outlet.name, minute), cutoff)
+    :restored => {
+      [entry] = @latest(outlet, minute, 1)[..] else panic("an outlet that's off has a cutoff")
+      @restarts.insert((outlet.name, entry.at), Restart { at: minute })
+    }
+  }
+}
+
+// Returns an outlet's cutoffs up to and including a minute, newest first.
+pub fn CutoffLog.latest(self, outlet: Outlet, through: Minute, limit: Size) -> List<Entry> {
+  rows = @cutoffs.all().under(outlet.name).through((outlet.name, through)).reversed().limit(limit)
+  rows.to_list().map(((key, cutoff)) => Entry { at: key.1, cutoff, back: @restarts.get(key)?.at })
+}
+
+pub fn guard_rules(
+  before: CutoffLog,
+  after: CutoffLog,
+  controller: Controller,
+  edit tx: saved_state.Tx,
+) {
+  tx.guard_rule(
+    "the record of a cutoff is never changed or removed",
+    after.cutoffs.all_old_rows(before.cutoffs, _ => false)
+      and after.restarts.all_old_rows(before.restarts, _ => false),
+  )
+
+  each_has_one = Outlet.all.all(outlet => {
+    unended = after.cutoffs.count_under(outlet.name) - after.restarts.count_under(outlet.name)
+    unended == if controller.is_cut(outlet) { 1 } else { 0 }
+  })
+
+  tx.guard_rule(
+    "an outlet that's off has one cutoff with no restart, and any other has none",
+    each_has_one,
+  )
+}
