@@ -6,7 +6,7 @@ import ./habits { Habits }
 import ./outlets { Outlet, outlet_count, per_outlet, PerOutlet, Priority, rank }
 import ./panel { Panel }
 import ./rationing { Cause, Reading, Situation, Socket }
-import ./units { Demand, Energy, Sunshine }
+import ./units { Demand, Energy, Permille, Sunshine }
 
 pub data Conditions { sunshine: Sunshine, demands: PerOutlet<Demand> }
 
@@ -19,6 +19,8 @@ pub data Step {
   solar: panel.Output,
   delivered: PerOutlet<Demand>,
   switchings: PerOutlet<Switching?>,
+  gauge_before: Permille,
+  gauge_after: Permille,
 }
 
 pub type Controller {
@@ -109,6 +111,7 @@ pub fn Controller.step(
   verdicts = per_outlet(outlet => situation.verdict(outlet))
   drawn = situation.drawn()
   @battery.run(situation.solar, drawn)
+  gauge_after = @battery.gauge()
   @discharged_today += max(drawn - situation.solar, 0)
 
   switchings = per_outlet<Switching?>(outlet => match verdicts[Int(outlet)] {
@@ -133,6 +136,8 @@ pub fn Controller.step(
     solar: situation.solar,
     delivered: per_outlet(outlet => situation.delivered(outlet)),
     switchings,
+    gauge_before: situation.battery.gauge(),
+    gauge_after,
   }
 }
 

@@ -214,3 +214,27 @@ test "whatever fails, a confirmed stretch is kept, and sending it again makes no
     expect ask("STATUS").contains(" charge=62.7 ")
   })
 }
+
+test "the history splits a stretch at midnight" {
+  with_server(() => {
+    expect ask("HISTORY") == "OK count=0"
+    _ = feed(evening)
+    _ = feed("2027-01-06T22:00 480 lamp1=1")
+    _ = feed("2027-01-07T06:00 600 sun=500")
+    expect ask("HISTORY") == """
+      OK count=2
+      2027-01-07 minutes=960 solar=249.0 used=6.0 unmet=0.0 battery=22-100% cut=none
+      2027-01-06 minutes=360 solar=0.0 used=179.3 unmet=46.7 battery=25-100% cut=tv:1
+      """
+  })
+}
+
+test "the history comes a week at a time, newest first" {
+  with_server(() => {
+    for day in 1..=8 { _ = feed("2027-01-0{day}T00:00 1440") }
+    expect ask("HISTORY").starts_with("OK count=7 next=2027-01-01\n2027-01-08 ")
+    expect ask("HISTORY 2027-01-01").starts_with("OK count=1\n2027-01-01 ")
+    expect ask("HISTORY 2026-12-31") == "OK count=0"
+    expect ask("HISTORY 2027-02-30") == "ERR syntax"
+  })
+}

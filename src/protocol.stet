@@ -1,4 +1,5 @@
 // Reads a datagram as a request. README.md describes the protocol.
+import time
 import ./access { Caller }
 import ./calendar { Minute }
 import ./controller { Conditions }
@@ -15,7 +16,7 @@ const max_tag_size = 12
 pub data Envelope { token: Str, tag: Str, words: List<Str> }
 
 pub type Request = run(Stretch) | set_priority(Outlet, Setting) | query(Query)
-pub type Query = status | cutoffs(Outlet, through: Minute)
+pub type Query = status | cutoffs(Outlet, through: Minute) | history(through: time.Date)
 
 // Who may make the request.
 pub fn Request.caller(self) -> Caller {
@@ -39,6 +40,7 @@ pub fn parse(words: [Str]) -> Request? {
   match words {
     ["RUN", start, minutes, ..] => :run(try parse_stretch(start, minutes, words[3..]))
     ["STATUS"] => :query(:status)
+    ["HISTORY", ..] => :query(:history(try parse_last_date(words[1..])))
     ["CUTOFFS", outlet, ..] =>
       :query(:cutoffs(try Outlet.from_name(outlet), try parse_last_minute(words[2..])))
     ["PRIORITY", outlet, priority, revision] => :set_priority(
@@ -57,6 +59,14 @@ fn parse_last_minute(words: [Str]) -> Minute? {
   match words {
     [] => calendar.last_minute
     [text] => calendar.parse(text)
+    else => none
+  }
+}
+
+fn parse_last_date(words: [Str]) -> time.Date? {
+  match words {
+    [] => calendar.date_of(calendar.last_minute)
+    [text] => time.Date.parse(text)
     else => none
   }
 }

@@ -1,17 +1,21 @@
 // The replies to the requests that only read. Each has to fit in one datagram.
+import time
 import ./calendar { Minute }
 import ./cutoffs { Entry }
+import ./history { Day }
 import ./outlets { Outlet }
 import ./protocol { Query }
 import ./state { State }
 import ./units { format_energy, format_power }
 
 const cutoffs_per_page = 6
+const days_per_page = 7
 
 pub fn answer(state: State, query: Query) -> Text {
   match query {
     :status => status(state)
     :cutoffs(outlet, through) => cutoff_page(state, outlet, through)
+    :history(through) => history_page(state, through)
   }
 }
 
@@ -58,4 +62,21 @@ fn cutoff_line(entry: Entry) -> Text {
     + " charge={format_energy(reading.charge)} capacity={format_energy(reading.capacity)}"
     + " floor={format_energy(reading.floor)} reserve={format_energy(reading.reserve)}"
     + " held={format_energy(reading.held)}"
+}
+
+fn history_page(state: State, through: time.Date) -> Text {
+  days = state.history.latest(through, days_per_page + 1)
+  page = days.first_items(days_per_page)
+  var reply = "OK count={page.size}"
+  if days.get(days_per_page) is some((next, _)) { reply.add(" next={next}") }
+  for (date, day) in page { reply.add("\n{day_line(date, day)}") }
+  reply
+}
+
+fn day_line(date: time.Date, day: Day) -> Text {
+  cut_outlets = Outlet.all.filter(outlet => day.cutoffs[Int(outlet)] > 0)
+  counts = cut_outlets.map(outlet => "{outlet.name}:{day.cutoffs[Int(outlet)]}")
+  "{date} minutes={day.minutes} solar={format_energy(day.solar)} used={format_energy(day.used)}"
+    + " unmet={format_energy(day.unmet)} battery={day.lowest_gauge / 10}-{day.highest_gauge / 10}%"
+    + " cut={if counts.is_empty() { "none" } else { counts.join(",") }}"
 }

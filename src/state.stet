@@ -5,12 +5,14 @@ import ./calendar { Minute }
 import ./controller { Controller }
 import ./cutoffs { CutoffLog }
 import ./feed { Stretch }
+import ./history { History }
 import ./outlets { Outlet, per_outlet, PerOutlet, Priority, Setting }
 
 pub type State {
   pub readonly controller: Controller = Controller(),
   latest_stretch: Stretch? = none,
   pub readonly cutoffs: CutoffLog = CutoffLog(),
+  pub readonly history: History = History(),
 
   // The key is an outlet's name. One that has had no order has no row.
   settings: store.Table<Text, Setting> = store.Table(),
@@ -65,6 +67,7 @@ pub fn State.run(edit self, stretch: Stretch) -> Bool {
   priorities = @priorities()
   for minute in stretch.start..stretch.end {
     step = @controller.step(minute, stretch.conditions, priorities)
+    @history.add_minute(minute, stretch.conditions, step)
     for outlet in Outlet.all {
       if step.switchings[Int(outlet)] is some(switching) {
         @cutoffs.record(outlet, minute, switching)

@@ -1,0 +1,47 @@
+// A summary of each day, from midnight to midnight.
+import time
+import server/store
+import ./calendar { Minute }
+import ./controller { Conditions, Step }
+import ./outlets { outlet_count, PerOutlet }
+import ./units { Energy, Permille }
+
+pub data Day {
+  minutes: Size = 0,  // how much of the day has been run
+  solar: Energy = 0,  // what the panel gave, including what a full battery spilled
+  used: Energy = 0,
+  unmet: Energy = 0,  // what was asked of outlets that were off
+  lowest_gauge: Permille = 1000,
+  highest_gauge: Permille = 0,
+  cutoffs: PerOutlet<Size> = [0; outlet_count],
+}
+
+fn Day.add_minute(edit self, conditions: Conditions, step: Step) {
+  @minutes += 1
+  @solar += step.solar
+  @used += step.delivered.sum()
+  @unmet += conditions.demands.sum() - step.delivered.sum()
+  @lowest_gauge = min(@lowest_gauge, min(step.gauge_before, step.gauge_after))
+  @highest_gauge = max(@highest_gauge, max(step.gauge_before, step.gauge_after))
+  for index, switching in step.switchings {
+    if switching is some(:cut(_)) { @cutoffs[index] += 1 }
+  }
+}
+
+pub type History { days: store.Table<time.Date, Day> = store.Table() }
+
+pub History is store.Tables
+
+pub fn History.new() -> History { History {} }
+
+pub fn History.add_minute(edit self, minute: Minute, conditions: Conditions, step: Step) {
+  date = calendar.date_of(minute)
+  var day = @days.get(date) else Day {}
+  day.add_minute(conditions, step)
+  @days.put(date, day)
+}
+
+// Returns the days up to and including a date, newest first.
+pub fn History.latest(self, through: time.Date, limit: Size) -> List<(time.Date, Day)> {
+  @days.all().through(through).reversed().limit(limit).to_list()
+}
