@@ -4,6 +4,7 @@ import server/store
 import ./calendar { Minute }
 import ./controller { Conditions, Step }
 import ./outlets { outlet_count, PerOutlet }
+import ./panel
 import ./units { Energy, Permille }
 
 pub data Day {
@@ -14,6 +15,11 @@ pub data Day {
   lowest_gauge: Permille = 1000,
   highest_gauge: Permille = 0,
   cutoffs: PerOutlet<Size> = [0; outlet_count],
+
+  // The evidence of dust and wear.
+  clean_solar: Energy = 0,  // what a clean panel would have given
+  discharged: Energy = 0,
+  gauge_fall: Size = 0,  // in thousandths, while it discharged
 }
 
 fn Day.add_minute(edit self, conditions: Conditions, step: Step) {
@@ -25,6 +31,12 @@ fn Day.add_minute(edit self, conditions: Conditions, step: Step) {
   @highest_gauge = max(@highest_gauge, max(step.gauge_before, step.gauge_after))
   for index, switching in step.switchings {
     if switching is some(:cut(_)) { @cutoffs[index] += 1 }
+  }
+
+  @clean_solar += panel.clean_output(conditions.sunshine)
+  if step.delivered.sum() > step.solar {
+    @discharged += step.delivered.sum() - step.solar
+    @gauge_fall += step.gauge_before - step.gauge_after
   }
 }
 

@@ -238,3 +238,18 @@ test "the history comes a week at a time, newest first" {
     expect ask("HISTORY 2027-02-30") == "ERR syntax"
   })
 }
+
+test "the health report shows its evidence, for today or an earlier day" {
+  with_server(() => {
+    _ = feed("2027-01-06T18:00 720 tv=10")
+    _ = feed("2027-01-07T06:00 600 sun=500")
+    _ = feed("2027-01-07T16:00 1440 sun=500 wiped")
+    expect ask("HEALTH 2027-01-06") == """
+      OK
+      panel verdict=unknown
+      battery verdict=good percent=100 since=2027-01-06 gave=60.0 gauge_fell=25% holds=240.0
+      """
+    expect ask("HEALTH").lines()[1]
+      == "panel verdict=good percent=99 since=2027-01-08 gave=398.4 expected=400.0"
+  })
+}

@@ -16,7 +16,12 @@ const max_tag_size = 12
 pub data Envelope { token: Str, tag: Str, words: List<Str> }
 
 pub type Request = run(Stretch) | set_priority(Outlet, Setting) | query(Query)
-pub type Query = status | cutoffs(Outlet, through: Minute) | history(through: time.Date)
+
+pub type Query =
+  | status
+  | cutoffs(Outlet, through: Minute)
+  | history(through: time.Date)
+  | health(through: time.Date)
 
 // Who may make the request.
 pub fn Request.caller(self) -> Caller {
@@ -41,6 +46,7 @@ pub fn parse(words: [Str]) -> Request? {
     ["RUN", start, minutes, ..] => :run(try parse_stretch(start, minutes, words[3..]))
     ["STATUS"] => :query(:status)
     ["HISTORY", ..] => :query(:history(try parse_last_date(words[1..])))
+    ["HEALTH", ..] => :query(:health(try parse_last_date(words[1..])))
     ["CUTOFFS", outlet, ..] =>
       :query(:cutoffs(try Outlet.from_name(outlet), try parse_last_minute(words[2..])))
     ["PRIORITY", outlet, priority, revision] => :set_priority(

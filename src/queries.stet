@@ -2,6 +2,7 @@
 import time
 import ./calendar { Minute }
 import ./cutoffs { Entry }
+import ./health { BatteryEvidence, PanelEvidence }
 import ./history { Day }
 import ./outlets { Outlet }
 import ./protocol { Query }
@@ -16,6 +17,7 @@ pub fn answer(state: State, query: Query) -> Text {
     :status => status(state)
     :cutoffs(outlet, through) => cutoff_page(state, outlet, through)
     :history(through) => history_page(state, through)
+    :health(through) => health_report(state, through)
   }
 }
 
@@ -79,4 +81,23 @@ fn day_line(date: time.Date, day: Day) -> Text {
   "{date} minutes={day.minutes} solar={format_energy(day.solar)} used={format_energy(day.used)}"
     + " unmet={format_energy(day.unmet)} battery={day.lowest_gauge / 10}-{day.highest_gauge / 10}%"
     + " cut={if counts.is_empty() { "none" } else { counts.join(",") }}"
+}
+
+fn health_report(state: State, through: time.Date) -> Text {
+  found = health.examine(state.history, through)
+  "OK\n{panel_line(found.panel)}\n{battery_line(found.battery)}"
+}
+
+fn panel_line(found: PanelEvidence?) -> Text {
+  evidence = found else return "panel verdict=unknown"
+  "panel verdict={if evidence.is_dusty() { "dusty" } else { "good" }} percent={evidence.percent()}"
+    + " since={evidence.since} gave={format_energy(evidence.gave)}"
+    + " expected={format_energy(evidence.expected)}"
+}
+
+fn battery_line(found: BatteryEvidence?) -> Text {
+  evidence = found else return "battery verdict=unknown"
+  "battery verdict={if evidence.is_worn() { "worn" } else { "good" }} percent={evidence.percent()}"
+    + " since={evidence.since} gave={format_energy(evidence.gave)}"
+    + " gauge_fell={evidence.gauge_fall / 10}% holds={format_energy(evidence.capacity())}"
 }
