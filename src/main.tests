@@ -253,3 +253,25 @@ test "the health report shows its evidence, for today or an earlier day" {
       == "panel verdict=good percent=99 since=2027-01-08 gave=398.4 expected=400.0"
   })
 }
+
+test "an agent learns why the television went off, and that the sun brought it back" {
+  with_server(() => {
+    expect ask("WHY tv") == "OK cause=none"
+    _ = feed(evening)
+    expect ask("WHY tv") == """
+      OK cause=reserve
+      The tv outlet was cut at 2027-01-06T21:04, to keep 19.4 Wh for the lights until dawn, above the battery's floor of 48.0 Wh.
+      The battery had 68.3 Wh, the panel gave 0.0 W, and the outlet asked for 50.0 W.
+      It's still off, and its priority is normal.
+      """
+
+    // No priority reaches into the reserve.
+    _ = ask("PRIORITY tv high 1")
+    _ = feed("2027-01-06T22:00 480 lamp1=1 tv=500")
+    expect ask("WHY tv").ends_with("It's still off, and its priority is high.")
+
+    _ = feed("2027-01-07T06:00 600 sun=800")
+    expect ask("WHY tv").contains("It came back at 2027-01-07T06:")
+    expect ask("WHY tv 2027-01-06T21:03") == "OK cause=none"
+  })
+}

@@ -20,6 +20,7 @@ pub type Request = run(Stretch) | set_priority(Outlet, Setting) | query(Query)
 pub type Query =
   | status
   | cutoffs(Outlet, through: Minute)
+  | why(Outlet, through: Minute)
   | history(through: time.Date)
   | health(through: time.Date)
 
@@ -47,6 +48,8 @@ pub fn parse(words: [Str]) -> Request? {
     ["STATUS"] => :query(:status)
     ["HISTORY", ..] => :query(:history(try parse_last_date(words[1..])))
     ["HEALTH", ..] => :query(:health(try parse_last_date(words[1..])))
+    ["WHY", outlet, ..] =>
+      :query(:why(try Outlet.from_name(outlet), try parse_last_minute(words[2..])))
     ["CUTOFFS", outlet, ..] =>
       :query(:cutoffs(try Outlet.from_name(outlet), try parse_last_minute(words[2..])))
     ["PRIORITY", outlet, priority, revision] => :set_priority(

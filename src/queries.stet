@@ -2,6 +2,7 @@
 import time
 import ./calendar { Minute }
 import ./cutoffs { Entry }
+import ./explain { explain }
 import ./health { BatteryEvidence, PanelEvidence }
 import ./history { Day }
 import ./outlets { Outlet }
@@ -16,6 +17,7 @@ pub fn answer(state: State, query: Query) -> Text {
   match query {
     :status => status(state)
     :cutoffs(outlet, through) => cutoff_page(state, outlet, through)
+    :why(outlet, through) => why(state, outlet, through)
     :history(through) => history_page(state, through)
     :health(through) => health_report(state, through)
   }
@@ -64,6 +66,13 @@ fn cutoff_line(entry: Entry) -> Text {
     + " charge={format_energy(reading.charge)} capacity={format_energy(reading.capacity)}"
     + " floor={format_energy(reading.floor)} reserve={format_energy(reading.reserve)}"
     + " held={format_energy(reading.held)}"
+}
+
+fn why(state: State, outlet: Outlet, through: Minute) -> Text {
+  [entry] = state.cutoffs.latest(outlet, through, 1)[..] else return "OK cause=none"
+  found = health.examine(state.history, calendar.date_of(entry.at))
+  lines = explain(outlet, entry, found, state.setting(outlet).priority)
+  "OK cause={entry.cutoff.cause.name}\n{lines.join("\n")}"
 }
 
 fn history_page(state: State, through: time.Date) -> Text {
