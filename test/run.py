@@ -1,0 +1,90 @@
+#!/usr/bin/env python3
+# Runs the built box on real sockets: two years of a household, a kill, the largest requests and
+# replies, and many agents at once. The test runner sets PROGRAM and PORT.
+import os
+import socket
+import subprocess
+from concurrent.futures import ThreadPoolExecutor
+from datetime import datetime, timedelta
+from itertools import count
+
+SUPPORT, FEED = os.urandom(16).hex(), os.urandom(16).hex()
+PORT = int(os.environ["PORT"])
+OUTLETS = ["lamp1", "lamp2", "phone", "radio", "tv", "fan"]
+tags = count(10**11)  # the longest that a tag may be
+clock = datetime(2027, 1, 6, 6)
+
+
+def start():
+    box = subprocess.Popen(
+        [os.environ["PROGRAM"], "--listen", f"127.0.0.1:{PORT}"],
+        env={**os.environ, "SUPPORT_TOKEN": SUPPORT, "FEED_TOKEN": FEED},
+        stdout=subprocess.PIPE,
+    )
+    assert box.stdout.readline() == b"ready\n"
+    return box
+
+
+def ask(request, token=SUPPORT):
+    tag = next(tags)
+    with socket.socket(socket.AF_INET, socket.SOCK_DGRAM) as client:
+        client.settimeout(20)
+        client.connect(("127.0.0.1", PORT))
+        client.send(f"{token} {tag} {request}".encode())
+        reply = client.recv(65536).decode()
+    assert len(reply) <= 1200 and reply.startswith(f"{tag} "), reply
+    return reply.removeprefix(f"{tag} ").strip()
+
+
+def feed(minutes, fields=""):
+    global clock
+    reply = ask(f"RUN {clock:%Y-%m-%dT%H:%M} {minutes} {fields}", FEED)
+    clock += timedelta(minutes=minutes)
+    assert reply == f"OK clock={clock:%Y-%m-%dT%H:%M}", reply
+
+
+def everything():
+    queries = ["STATUS", "HISTORY", "HEALTH"]
+    queries += [f"{query} {outlet}" for query in ["WHY", "CUTOFFS"] for outlet in OUTLETS]
+    return {query: ask(query) for query in queries}
+
+
+box = start()
+try:
+    # The panel is never wiped. As the battery wears, the television goes off, but never a lamp.
+    for day in range(730):
+        feed(720, "sun=600")
+        feed(300, "lamp1=3 lamp2=3 phone=2 tv=25")
+        feed(420)
+        if day == 30:
+            assert ask("WHY tv") == "OK cause=none"
+    before = everything()
+    assert before["WHY lamp1"] == before["WHY lamp2"] == "OK cause=none"
+    assert "looked dusty" in before["WHY tv"] and "looked worn" in before["WHY tv"], before["WHY tv"]
+
+    box.kill()
+    box.wait()
+    box = start()
+    assert everything() == before
+
+    # The largest figures, and a week in which every outlet is cut many times a day.
+    for watts in [500] * 7 + [40] * 7:
+        feed(1440, "sun=1500 wiped " + " ".join(f"{outlet}={watts}.000" for outlet in OUTLETS))
+        everything()
+    for _ in range(7):
+        for _ in range(12):
+            feed(110, "sun=1500")
+            feed(10, " ".join(f"{outlet}=500" for outlet in OUTLETS))
+    everything()
+
+    assert ask("STATUS".ljust(1200 - len(SUPPORT) - 14)).startswith("OK ")
+
+    with ThreadPoolExecutor(90) as agents:
+        priorities = ["low", "normal", "high"] * 30
+        replies = list(agents.map(lambda priority: ask(f"PRIORITY tv {priority} 1"), priorities))
+    assert sum(reply.startswith("OK ") for reply in replies) == 30, replies
+
+    box.terminate()
+    assert box.wait(10) == 0
+finally:
+    box.kill()
