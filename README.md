@@ -1,2 +1,87 @@
 # Solar home control box
-A UDP server that plays a household's solar controller. It's being built: SPEC.md says what it will do.
+A UDP server that plays a household's solar controller, with a 50 W panel, a 240 Wh battery that ages, and six outlets. It learns what the household needs at night, cuts other outlets so that the lights last until dawn, and tells a support agent why.
+
+## Try it
+In bash:
+
+    stet build
+    export SUPPORT_TOKEN=support-0123456789 FEED_TOKEN=feed-0123456789abc
+    tmp/main --listen 127.0.0.1:7000 --data data &
+    sleep 1
+
+    send() { (exec 3<>/dev/udp/127.0.0.1/7000; echo "$*" >&3; timeout 2 dd bs=1200 count=1 status=none <&3); }
+    send $FEED_TOKEN 1 RUN 2027-01-06T18:00 240 lamp1=3 lamp2=3 tv=50
+    send $SUPPORT_TOKEN 2 WHY tv
+    kill $!
+
+The box answers:
+
+    1 OK clock=2027-01-06T22:00
+    2 OK cause=reserve
+    The tv outlet was cut at 2027-01-06T21:04, to keep 19.4 Wh for the lights until dawn, above the battery's floor of 48.0 Wh.
+    The battery had 68.3 Wh, the panel gave 0.0 W, and the outlet asked for 50.0 W.
+    It's still off, and its priority is normal.
+
+Real tokens should be random, and must have at least 16 bytes and no spaces. Nothing is encrypted, so keep the box on a private network.
+
+## How it rations
+The outlets are `lamp1` and `lamp2`, and the optional `phone`, `radio`, `tv` and `fan`. Each has a priority of `high`, `normal`, `low` or `off`, and any lamp that isn't `off` outranks every optional outlet. Each minute, an outlet runs only if that leaves all of these in the battery, or leaves it full:
+
+| | What it is | Kept from |
+|-|-|-|
+| `floor` | a fifth of the battery's present capacity | every outlet |
+| `reserve` | what the lamps usually need from now until dawn | optional outlets |
+| `held` | what outlets of a higher priority usually need until dawn | lower priorities of the same kind |
+
+The usual need is the second highest of the last seven nights, plus a tenth. An outlet that was cut comes back once there's 5% of the battery to spare. NOTES.md has the finer rules.
+
+## The protocol
+A request is one datagram, `TOKEN TAG COMMAND`, and its reply is one too, `TAG OK …` or `TAG ERR word`. Each has at most 1,200 bytes. The tag is any number of up to 12 digits. A datagram of another shape gets no reply. If a reply doesn't come, send the same request again, which is always safe.
+
+Times are local, as in `2027-01-06T18:00`, and dates are as in `2027-01-06`. Power is in watts, and energy in watt-hours.
+
+**With FEED_TOKEN**
+
+`RUN TIME MINUTES [sun=N] [OUTLET=WATTS]… [wiped]` runs the box for 1 to 1,440 minutes. `sun` is in W/m², up to 1,500, and an outlet may ask for up to 500 W, with up to three decimals. What's left out is 0. `wiped` says that the panel was just cleaned. The first RUN sets the clock, and each later one has to start where the last one ended.
+
+**With SUPPORT_TOKEN**
+
+| Command | What it does |
+|-|-|
+| `STATUS` | Shows the clock, the battery, the reserve, and each outlet's power, priority and revision |
+| `PRIORITY OUTLET LEVEL REVISION` | Sets a priority, from the next minute that's run. REVISION is the outlet's present one plus 1 |
+| `WHY OUTLET [TIME]` | Explains the latest cutoff up to that time, and any dust or wear that may be to blame. If there was none, the reply is `OK cause=none` |
+| `CUTOFFS OUTLET [TIME]` | Lists up to six cutoffs with their readings, newest first |
+| `HISTORY [DATE]` | Lists up to seven days, newest first |
+| `HEALTH [DATE]` | Calls the panel `good`, `dusty` or `unknown`, and the battery `good`, `worn` or `unknown`, with the evidence |
+
+If a list goes on, its first line has `next=`, which is the TIME or DATE to ask for next. These are lines of CUTOFFS, HISTORY and HEALTH:
+
+    2027-01-06T21:04 cause=reserve back=no priority=normal demand=50.0 load=56.0 solar=0.0 charge=68.3 capacity=240.0 floor=48.0 reserve=19.4 held=0.0
+    2027-01-06 minutes=360 solar=0.0 used=179.3 unmet=46.7 battery=25-100% cut=tv:1
+    panel verdict=good percent=99 since=2027-01-08 gave=398.4 expected=400.0
+    battery verdict=good percent=100 since=2027-01-06 gave=60.0 gauge_fell=25% holds=240.0
+
+A cutoff's `cause` is `floor`, `reserve`, `priority` (it would have used what's `held`), `outranked` (a more important outlet was waiting) or `order`. Its `demand` is the outlet's own, and `load` adds the others of its rank or higher. A day's `solar` includes what a full battery spilled, and `unmet` is what was asked of outlets that were off.
+
+| Error | Meaning |
+|-|-|
+| `syntax` | It isn't a command, or a value is out of range |
+| `denied` | The token isn't the one for this command |
+| `turn` | The RUN doesn't start at the box's clock, which the reply gives |
+| `stale` | The PRIORITY has the wrong revision. The reply gives the present setting |
+| `down` | The box has a fault, such as a full disk. A change may or may not have been saved, so send it again |
+
+## What's proved
+For any sunshine, usage and priorities:
+- The battery never goes below a fifth of its capacity, and whatever the outlets get comes out of it or the panel.
+- A minute in which an optional outlet runs ends with the lighting reserve whole, or the battery full. The size of that reserve is only tested.
+- An outlet gets all that it asks for unless it's cut. The controller reports a cutoff in just the minute that the outlet goes off, with that minute's charge, solar power, demand and priority.
+- Given a minute's figures, no outlet runs while a more important one is refused, and a cutoff's cause agrees with its reading. If there's enough for every demand and all that's kept, with 5% to spare, only an order keeps an outlet off. Gathering those figures is only tested.
+- The check of a RUN passes only one that starts where the last one ended, and the check of an order passes only the next revision or a repeat. That the saved state goes by those checks is only tested.
+- A request is carried out only after its token has passed the check for its kind of caller. That check, and which commands each caller has, are only tested.
+
+## What's checked or tested
+Three rules are checked at every change, and nothing is saved if one is broken. The record of a cutoff is never changed or removed. An outlet that's off has exactly one cutoff with no restart, and any other has none. The clock never goes back.
+
+The rest is only tested. That includes the learning, that the usual lights last until dawn, that each cutoff is saved with the right time, the histories, the evidence of dust and wear, the wording of replies, and that confirmed changes survive crashes and power failures.
