@@ -62,7 +62,7 @@ If a list goes on, its first line has `next=`, which is the TIME or DATE to ask 
     panel verdict=good percent=99 since=2027-01-08 gave=398.4 expected=400.0
     battery verdict=good percent=100 since=2027-01-06 gave=60.0 gauge_fell=25% holds=240.0
 
-A cutoff's `cause` is `floor`, `reserve`, `priority` (it would have used what's `held`), `outranked` (a more important outlet was waiting) or `order`. Its `demand` is the outlet's own, and `load` adds the others of its rank or higher. A day's `solar` includes what a full battery spilled, and `unmet` is what was asked of outlets that were off.
+A cutoff's `cause` is `floor`, `reserve`, `priority` (it would have used what's `held`), `outranked` (by the outlet that `waiting=` names) or `order`. Its `demand` is the outlet's own, and `load` adds the others of its rank or higher. A day's `solar` includes what a full battery spilled, and `unmet` is what was asked of outlets that were off.
 
 | Error | Meaning |
 |-|-|

@@ -10,7 +10,8 @@ import ./units { Demand, Energy, Permille, Sunshine }
 
 pub data Conditions { sunshine: Sunshine, demands: PerOutlet<Demand> }
 
-pub data Cutoff { cause: Cause, reading: Reading }
+// `waiting` is the outlet that outranked this one, if that was the cause.
+pub data Cutoff { cause: Cause, reading: Reading, waiting: Outlet? = none }
 
 pub type Switching = cut(Cutoff) | restored
 
@@ -110,13 +111,19 @@ pub fn Controller.step(
   situation = @situation(minute, conditions, priorities)
   verdicts = per_outlet(outlet => situation.verdict(outlet))
   drawn = situation.drawn()
+  delivered = per_outlet(outlet => situation.delivered(outlet))
+  prove drawn == delivered.sum()  // This makes the proof of the first claim quick.
   @battery.run(situation.solar, drawn)
   gauge_after = @battery.gauge()
   @discharged_today += max(drawn - situation.solar, 0)
 
   switchings = per_outlet<Switching?>(outlet => match verdicts[Int(outlet)] {
     :on if @is_cut(outlet) => some(:restored)
-    :cut(cause) => some(:cut(Cutoff { cause, reading: situation.reading(outlet) }))
+    :cut(cause) => some(:cut(Cutoff {
+      cause,
+      reading: situation.reading(outlet),
+      waiting: if cause is :outranked { situation.waiting_ahead_of(outlet) } else { none },
+    }))
     :on | :still_off => none
   })
 
@@ -134,7 +141,7 @@ pub fn Controller.step(
 
   Step {
     solar: situation.solar,
-    delivered: per_outlet(outlet => situation.delivered(outlet)),
+    delivered,
     switchings,
     gauge_before: situation.battery.gauge(),
     gauge_after,

@@ -43,6 +43,9 @@ fn reason(cutoff: Cutoff) -> Text {
     :priority => "to keep {format_energy(reading.held)} Wh for outlets with a higher priority than "
       + "{reading.priority.name}, above the {format_energy(reading.floor + reading.reserve)} Wh "
       + "that it may never use."
-    :outranked => "because a more important outlet was waiting for power."
+    :outranked => {
+      waiting = cutoff.waiting else panic("the controller names the outlet that outranked it")
+      "because the more important {waiting.name} outlet was waiting for power."
+    }
   }
 }

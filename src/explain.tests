@@ -20,7 +20,16 @@ fn explain_with(
     held: 11 * watt_hour,
   }
 
-  explain(:fan, Entry { at: 60, cutoff: Cutoff { cause, reading }, back: 120 }, health, :low)
+  explain(
+    :fan,
+    Entry {
+      at: 60,
+      cutoff: Cutoff { cause, reading, waiting: if cause is :outranked { :lamp1 } else { none } },
+      back: 120,
+    },
+    health,
+    :low,
+  )
 }
 
 test "each cause is explained with its own figures" {
@@ -35,7 +44,7 @@ test "each cause is explained with its own figures" {
       Cause.priority,
       "to keep 11.0 Wh for outlets with a higher priority than low, above the 60.0 Wh that it may never use.",
     ),
-    (Cause.outranked, "because a more important outlet was waiting for power."),
+    (Cause.outranked, "because the more important lamp1 outlet was waiting for power."),
   )
   expect explain_with(cause) == [
     "The fan outlet was cut at 1970-01-01T01:00, {words}",

@@ -275,3 +275,13 @@ test "an agent learns why the television went off, and that the sun brought it b
     expect ask("WHY tv 2027-01-06T21:03") == "OK cause=none"
   })
 }
+
+test "a cutoff for the sake of a waiting outlet names it" {
+  with_server(() => {
+    // The phone is cut just above the reserve, which leaves room for the radio but not a restart.
+    _ = feed("2027-01-06T18:00 170 phone=60")
+    _ = feed("2027-01-06T20:50 1 phone=1 radio=1")
+    expect ask("CUTOFFS radio").ends_with(" waiting=phone")
+    expect ask("WHY radio").contains("because the more important phone outlet was waiting")
+  })
+}

@@ -66,6 +66,7 @@ fn cutoff_line(entry: Entry) -> Text {
     + " charge={format_energy(reading.charge)} capacity={format_energy(reading.capacity)}"
     + " floor={format_energy(reading.floor)} reserve={format_energy(reading.reserve)}"
     + " held={format_energy(reading.held)}"
+    + (entry.cutoff.waiting.map(outlet => " waiting={outlet.name}") else "")
 }
 
 fn why(state: State, outlet: Outlet, through: Minute) -> Text {

@@ -90,15 +90,16 @@ fn Situation.can_afford(self, outlet: Outlet) -> Bool {
   reading.objection() is none and reading.leaves(reading.reserve + reading.held + margin)
 }
 
-fn Situation.is_outranked(self, outlet: Outlet) -> Bool {
-  Outlet.all.any(other => {
+// Returns a more important outlet that asks for power and can't have it.
+pub fn Situation.waiting_ahead_of(self, outlet: Outlet) -> Outlet? {
+  Outlet.all.first_where(other => {
     @rank(other) > @rank(outlet) and @socket(other).demand > 0 and not @can_afford(other)
   })
 }
 
 pub fn Situation.verdict(self, outlet: Outlet) -> Verdict {
   socket = @socket(outlet)
-  if @can_afford(outlet) and not @is_outranked(outlet) { return :on }
+  if @can_afford(outlet) and @waiting_ahead_of(outlet) is none { return :on }
   if socket.cut_under is not none { return :still_off }
 
   // With nothing plugged in, there's nothing to cut.
@@ -145,10 +146,9 @@ pub proof fn causes_are_true(situation: Situation, outlet: Outlet) {
       :reserve => reading.floor <= left < reading.floor + reading.reserve
       :priority =>
         reading.floor + reading.reserve <= left < reading.floor + reading.reserve + reading.held
-      :outranked => Outlet.all.any(other => {
-        situation.rank(other) > situation.rank(outlet)
-          and situation.socket(other).demand > situation.delivered(other)
-      })
+      :outranked => situation.waiting_ahead_of(outlet) is some(other)
+        and situation.rank(other) > situation.rank(outlet)
+        and situation.socket(other).demand > situation.delivered(other)
     }
   }
 }
