@@ -109,7 +109,6 @@ pub fn Controller.step(
   }
 
   situation = @situation(minute, conditions, priorities)
-  verdicts = per_outlet(outlet => situation.verdict(outlet))
   drawn = situation.drawn()
   delivered = per_outlet(outlet => situation.delivered(outlet))
   prove drawn == delivered.sum()  // This makes the proof of the first claim quick.
@@ -117,21 +116,8 @@ pub fn Controller.step(
   gauge_after = @battery.gauge()
   @discharged_today += max(drawn - situation.solar, 0)
 
-  switchings = per_outlet<Switching?>(outlet => match verdicts[Int(outlet)] {
-    :on if @is_cut(outlet) => some(:restored)
-    :cut(cause) => some(:cut(Cutoff {
-      cause,
-      reading: situation.reading(outlet),
-      waiting: if cause is :outranked { situation.waiting_ahead_of(outlet) } else { none },
-    }))
-    :on | :still_off => none
-  })
-
-  @cut_under = per_outlet<Priority?>(outlet => match verdicts[Int(outlet)] {
-    :on => none
-    :cut(_) => priorities[Int(outlet)]
-    :still_off => @cut_under[Int(outlet)]
-  })
+  switchings = per_outlet(outlet => switching(situation, outlet))
+  @cut_under = per_outlet(outlet => cut_under_afterward(situation, outlet))
 
   @habits.observe(minute, conditions.demands)
   if calendar.ends_day(minute) {
@@ -145,6 +131,27 @@ pub fn Controller.step(
     switchings,
     gauge_before: situation.battery.gauge(),
     gauge_after,
+  }
+}
+
+fn switching(situation: Situation, outlet: Outlet) -> Switching? {
+  match situation.verdict(outlet) {
+    :on if situation.socket(outlet).cut_under is not none => some(:restored)
+    :cut(cause) => some(:cut(Cutoff {
+      cause,
+      reading: situation.reading(outlet),
+      waiting: if cause is :outranked { situation.waiting_ahead_of(outlet) } else { none },
+    }))
+    :on | :still_off => none
+  }
+}
+
+fn cut_under_afterward(situation: Situation, outlet: Outlet) -> Priority? {
+  socket = situation.socket(outlet)
+  match situation.verdict(outlet) {
+    :on => none
+    :cut(_) => socket.priority
+    :still_off => socket.cut_under
   }
 }
 

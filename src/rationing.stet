@@ -59,7 +59,7 @@ fn Reading.objection(self) -> Cause? {
   none
 }
 
-fn Situation.socket(self, outlet: Outlet) -> Socket { @sockets[Int(outlet)] }
+pub fn Situation.socket(self, outlet: Outlet) -> Socket { @sockets[Int(outlet)] }
 
 fn Situation.rank(self, outlet: Outlet) -> Int { outlets.rank(outlet, @socket(outlet).priority) }
 
@@ -98,6 +98,13 @@ pub fn Situation.waiting_ahead_of(self, outlet: Outlet) -> Outlet? {
 }
 
 pub fn Situation.verdict(self, outlet: Outlet) -> Verdict {
+  // Only an outlet that's on can be cut.
+  claim if @socket(outlet).cut_under is none {
+    result is not :still_off
+  } else {
+    result is not :cut(_)
+  }
+
   socket = @socket(outlet)
   if @can_afford(outlet) and @waiting_ahead_of(outlet) is none { return :on }
   if socket.cut_under is not none { return :still_off }
