@@ -1,6 +1,5 @@
 // Learns what a household usually needs at night. It goes by what was asked for and not by what was
 // delivered, or each cutoff would teach the box that less is needed.
-import arrays
 import server/store
 import ./calendar { Minute, night_hours, NightHour }
 import ./outlets { Outlet, outlet_count, per_outlet, PerOutlet }
@@ -60,7 +59,9 @@ fn Habits.end_night(edit self) {
 // The energy to keep for some outlets from now, which is in the hour `from`, until dawn. It has a
 // tenth to spare.
 pub fn Habits.need(self, counted: PerOutlet<Bool>, from: NightHour) -> Energy {
-  usual = second_highest(arrays.map(@nights, night => night.need(counted, from, @tonight)))
+  var needs: [Energy; nights_remembered] = [0; nights_remembered]
+  for index, night in @nights { needs[index] = night.need(counted, from, @tonight) }
+  usual = second_highest(needs)
   usual + usual / 10
 }
 
