@@ -45,7 +45,20 @@ fn first_hour_to_cover(minute: Minute) -> NightHour { calendar.night_hour(minute
 
 // This takes no priorities, so no order can shrink it, not even one that switches a lamp off.
 pub fn Controller.lighting_reserve(self, minute: Minute) -> Energy {
+  // **The reserve's size** is what both lamps usually need in the dark that's still to come.
+  claim @habits.is_usual_need(
+    result,
+    per_outlet(outlet => outlet is :lamp1 | :lamp2),
+    dark_hours_gone(minute),
+  )
+
   @habits.need(habits.lamps, first_hour_to_cover(minute))
+}
+
+// From 06:00 until 19:00, all twelve hours of the night are still to be covered.
+spec fn dark_hours_gone(minute: Minute) -> NightHour {
+  hour = minute / 60 % 24
+  if hour < 6 { hour + 6 } else { max(hour - 18, 0) }
 }
 
 // What's kept from an outlet for those of its own kind that have a higher priority.

@@ -91,3 +91,15 @@ test "the usual lights last until dawn, whatever else is plugged in and whatever
   for _ in 0..2 { _ = controller.live(usual) }
   expect controller.live(greedy, priorities: priorities).all(cutoff => not cutoff.0.is_lamp)
 }
+
+test "a television that's on all through a dull day leaves the evening's lamps their share" {
+  var controller = Controller()
+  television = Conditions { sunshine: 0, demands: [0, 0, 0, 0, 60 * watt, 0] }
+  for minute in each(6, 12, 14) * 60..dusk {
+    expect controller.lighting_reserve(minute) == 36 * watt_hour * 11 / 10
+    _ = controller.step(minute, television, first_priorities)
+  }
+
+  expect controller.is_cut(:tv)
+  expect controller.live(evening([(:lamp1, 3, 5), (:lamp2, 3, 5)]), sunshine: 0) == []
+}

@@ -23,6 +23,8 @@ fn factory_night() -> Night {
 // What's still to come if tonight goes as this night did. Leaving out what's been used of this hour
 // makes the need fall smoothly. In hourly steps, it would switch outlets back on every hour.
 fn Night.need(self, counted: PerOutlet<Bool>, from: NightHour, tonight: Night) -> Energy {
+  claim result == still_to_come(self, counted, from, tonight)
+
   var total: Energy = 0
   for hour in from..night_hours {
     for index, energy in @hours[hour] {
@@ -31,6 +33,22 @@ fn Night.need(self, counted: PerOutlet<Bool>, from: NightHour, tonight: Night) -
   }
 
   total
+}
+
+spec fn still_to_come(
+  night: Night,
+  counted: PerOutlet<Bool>,
+  from: NightHour,
+  tonight: Night,
+) -> Int {
+  opaque
+  range_list(from, night_hours).sum(hour => range_list(0, outlet_count).sum(index => {
+    if counted[index] {
+      max(night.hours[hour][index] - tonight.hours[hour][index], 0)
+    } else {
+      0
+    }
+  }))
 }
 
 pub const lamps: PerOutlet<Bool> = per_outlet(outlet => outlet.is_lamp)
@@ -59,10 +77,42 @@ fn Habits.end_night(edit self) {
 // The energy to keep for some outlets from now, which is in the hour `from`, until dawn. It has a
 // tenth to spare.
 pub fn Habits.need(self, counted: PerOutlet<Bool>, from: NightHour) -> Energy {
+  claim @is_usual_need(result, counted, from)
+
   var needs: [Energy; nights_remembered] = [0; nights_remembered]
   for index, night in @nights { needs[index] = night.need(counted, from, @tonight) }
   usual = second_highest(needs)
+  prove every index in 0..nights_remembered {
+    needs[index] == still_to_come(@nights[index], counted, from, @tonight)
+  }
+
+  prove usual + usual / 10 == with_a_tenth(usual)
+  proof spare_keeps_order(needs, usual)
   usual + usual / 10
+}
+
+// Whether `kept` would see some outlets through to dawn, with a tenth to spare, on six of the seven
+// nights, and is no more than that takes.
+pub spec fn Habits.is_usual_need(
+  self,
+  kept: Int,
+  counted: PerOutlet<Bool>,
+  from: NightHour,
+) -> Bool {
+  opaque
+  @nights.count(night => with_a_tenth(still_to_come(night, counted, from, @tonight)) <= kept) >= 6
+    and @nights.count(night => with_a_tenth(still_to_come(night, counted, from, @tonight)) < kept)
+      < 6
+}
+
+spec fn with_a_tenth(need: Int) -> Int { need * 11 / 10 }
+
+proof fn spare_keeps_order(needs: [Energy; nights_remembered], usual: Energy) {
+  claim every need in needs {
+    (with_a_tenth(need) <= with_a_tenth(usual)) == (need <= usual)
+  }
+
+  claim every need in needs { (with_a_tenth(need) < with_a_tenth(usual)) == (need < usual) }
 }
 
 // One party doesn't change what's usual, but a second one does.
