@@ -121,6 +121,9 @@ pub fn Controller.step(
     }
   }
 
+  // The box learns from what was asked for, whatever the priorities are and whatever is cut.
+  claim @habits.has_learned(old @habits, minute, conditions.demands)
+
   situation = @situation(minute, conditions, priorities)
   drawn = situation.drawn()
   delivered = per_outlet(outlet => situation.delivered(outlet))
@@ -145,6 +148,25 @@ pub fn Controller.step(
     gauge_before: situation.battery.gauge(),
     gauge_after,
   }
+}
+
+// **No order shrinks the reserve.** Two boxes that have learned the same still have, after a minute
+// with the same usage, however their orders, sunshine and batteries differ. Only the prover runs
+// this.
+pub fn orders_leave_the_reserve_alone(
+  edit one: Controller,
+  edit other: Controller,
+  minute: Minute,
+  demands: PerOutlet<Demand>,
+  sunshine: [Sunshine; 2],
+  priorities: [PerOutlet<Priority>; 2],
+) -> Bool {
+  require one.habits == other.habits
+  claim result
+
+  _ = one.step(minute, Conditions { sunshine: sunshine[0], demands }, priorities[0])
+  _ = other.step(minute, Conditions { sunshine: sunshine[1], demands }, priorities[1])
+  one.habits == other.habits
 }
 
 fn switching(situation: Situation, outlet: Outlet) -> Switching? {

@@ -103,3 +103,14 @@ test "a television that's on all through a dull day leaves the evening's lamps t
   expect controller.is_cut(:tv)
   expect controller.live(evening([(:lamp1, 3, 5), (:lamp2, 3, 5)]), sunshine: 0) == []
 }
+
+test "a lamp that's switched off for a week keeps its share of the reserve" {
+  var controller = Controller(), priorities = first_priorities
+  priorities[Int(Outlet.lamp1)] = :off
+  for _ in 0..7 {
+    _ = controller.live(evening([(:lamp1, 5, 6), (:lamp2, 1, 2)]), priorities: priorities)
+  }
+
+  expect controller.is_cut(:lamp1)
+  expect controller.lighting_reserve(dusk) == (30 + 2) * watt_hour * 11 / 10
+}

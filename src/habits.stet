@@ -61,9 +61,46 @@ pub Habits is store.Row
 pub fn Habits.new() -> Habits { Habits { nights: [factory_night(); nights_remembered] } }
 
 pub fn Habits.observe(edit self, minute: Minute, demands: PerOutlet<Demand>) {
+  claim @has_learned(old self, minute, demands)
+
   hour = calendar.night_hour(minute) else return
   for index, demand in demands { @tonight.hours[hour][index] += demand }
   if calendar.ends_night(minute) { @end_night() }
+}
+
+// Whether these are the habits `before`, with one minute's demands added to that hour of tonight.
+// After 05:59 a new night begins, and tonight replaces the oldest one if it asked for a lamp.
+pub spec fn Habits.has_learned(
+  self,
+  before: Habits,
+  minute: Minute,
+  demands: PerOutlet<Demand>,
+) -> Bool {
+  opaque
+  if minute % (24 * 60) != 5 * 60 + 59 {
+    @nights == before.nights and is_one_minute_on(@tonight, before.tonight, minute, demands)
+  } else if demands[0] + demands[1] == 0
+      and before.tonight.hours.all(hour => hour[0] + hour[1] == 0) {
+    @tonight == Night {} and @nights == before.nights
+  } else {
+    @tonight == Night {}
+      and @nights[..6] == before.nights[1..]
+      and is_one_minute_on(@nights[6], before.tonight, minute, demands)
+  }
+}
+
+spec fn is_one_minute_on(
+  after: Night,
+  before: Night,
+  minute: Minute,
+  demands: PerOutlet<Demand>,
+) -> Bool {
+  every hour in 0..night_hours {
+    every index in 0..outlet_count {
+      after.hours[hour][index] - before.hours[hour][index]
+        == if (18 + hour) % 24 == minute / 60 % 24 { demands[index] } else { 0 }
+    }
+  }
 }
 
 // A night with no lamp on is forgotten, so that a family back from a week away still has a reserve.
