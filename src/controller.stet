@@ -3,7 +3,7 @@ import server/store
 import ./battery { Battery }
 import ./calendar { Minute, NightHour }
 import ./habits { Habits }
-import ./outlets { Outlet, outlet_count, per_outlet, PerOutlet, Priority, rank }
+import ./outlets { Outlet, outlet_count, outranks, per_outlet, PerOutlet, Priority, rank }
 import ./panel { Panel }
 import ./rationing { Cause, Reading, Situation, Socket }
 import ./units { Demand, Energy, Permille, Sunshine }
@@ -68,6 +68,12 @@ pub fn Controller.held_from(
   minute: Minute,
   priorities: PerOutlet<Priority>,
 ) -> Energy {
+  claim @habits.is_usual_need(
+    result,
+    per_outlet(other => other.is_lamp == outlet.is_lamp and outranks(other, outlet, priorities)),
+    dark_hours_gone(minute),
+  )
+
   ahead = per_outlet(other => {
     other.is_lamp == outlet.is_lamp
       and rank(other, priorities[Int(other)]) > rank(outlet, priorities[Int(outlet)])

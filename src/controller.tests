@@ -114,3 +114,15 @@ test "a lamp that's switched off for a week keeps its share of the reserve" {
   expect controller.is_cut(:lamp1)
   expect controller.lighting_reserve(dusk) == (30 + 2) * watt_hour * 11 / 10
 }
+
+test "one lamp goes off early enough for a lamp of a higher priority to last until dawn" {
+  var controller = Controller(), priorities = first_priorities
+  (first, second) = each((Outlet.lamp1, Outlet.lamp2), (Outlet.lamp2, Outlet.lamp1))
+  priorities[Int(first)] = :high
+  uses = evening([(first, 5, 12), (second, 30, 12)])
+  for _ in 0..2 { _ = controller.live(uses, priorities: priorities) }
+
+  // 66 Wh is held at dusk, and the other 126 Wh would last about 4 hours 15 minutes.
+  expect controller.held_from(second, dusk, priorities) == 66 * watt_hour
+  expect controller.live(uses, priorities: priorities) == [(second, "22:15", :priority)]
+}

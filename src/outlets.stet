@@ -27,6 +27,16 @@ pub fn rank(outlet: Outlet, priority: Priority) -> Int {
   if priority is :off { 0 } else if outlet.is_lamp { 10 + Int(priority) } else { Int(priority) }
 }
 
+// README.md's order of importance, which the claims use in place of `rank`.
+pub spec fn outranks(one: Outlet, other: Outlet, priorities: PerOutlet<Priority>) -> Bool {
+  match (priorities[Int(one)], priorities[Int(other)]) {
+    (:off, _) => false
+    (_, :off) => true
+    (:high, :normal | :low) | (:normal, :low) => one.is_lamp or not other.is_lamp
+    else => one.is_lamp and not other.is_lamp
+  }
+}
+
 // No order puts an optional outlet ahead of a lamp that's switched on.
 pub proof fn lamps_come_first(lamp: Outlet, its: Priority, other: Outlet, others: Priority) {
   claim if lamp.is_lamp and its is not :off and not other.is_lamp {
