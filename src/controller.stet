@@ -13,6 +13,24 @@ pub data Conditions { sunshine: Sunshine, demands: PerOutlet<Demand> }
 // `waiting` is the outlet that outranked this one, if that was the cause.
 pub data Cutoff { cause: Cause, reading: Reading, waiting: Outlet? = none }
 
+// Whether the reading shows that the cause is true, and is the gravest one that is. A minute that
+// leaves the battery full takes nothing that's kept.
+spec fn Cutoff.is_borne_out(self) -> Bool {
+  left = @reading.charge + @reading.solar - @reading.load
+  with_reserve = min(@reading.floor + @reading.reserve, @reading.capacity)
+  with_held = min(@reading.floor + @reading.reserve + @reading.held, @reading.capacity)
+  @reading.demand > 0
+    and (@cause is :order) == (@reading.priority is :off)
+    and (@cause is :outranked) == (@waiting is not none)
+    and match @cause {
+      :order => true
+      :floor => left < @reading.floor
+      :reserve => @reading.floor <= left < with_reserve
+      :priority => with_reserve <= left < with_held
+      :outranked => with_held <= left
+    }
+}
+
 pub type Switching = cut(Cutoff) | restored
 
 // What happened in one minute.
@@ -117,13 +135,31 @@ pub fn Controller.step(
       == ((old self).is_cut(outlet) and not @is_cut(outlet))
   }
 
-  // A cutoff's reading is of that outlet, in that minute.
+  // **The reading.** Each of a cutoff's figures is of that outlet, in that minute.
   claim every outlet: Outlet {
     if result.switchings[Int(outlet)] is some(:cut(cutoff)) {
-      cutoff.reading.charge == old @battery.charge
-        and cutoff.reading.solar == result.solar
+      cutoff.reading.priority == priorities[Int(outlet)]
         and cutoff.reading.demand == conditions.demands[Int(outlet)]
-        and cutoff.reading.priority == priorities[Int(outlet)]
+        and cutoff.reading.load == load_with(outlet, conditions.demands, priorities)
+        and cutoff.reading.solar == result.solar
+        and cutoff.reading.charge == old @battery.charge
+        and cutoff.reading.capacity == old @battery.capacity
+        and cutoff.reading.floor == (old @battery.capacity + 4) / 5
+        and cutoff.reading.reserve == (old self).reserve_from(outlet, minute)
+        and cutoff.reading.held == (old self).held_from(outlet, minute, priorities)
+    }
+  }
+
+  // **The cause** agrees with that reading. If it names a waiting outlet, that one is more
+  // important, asks for power and is off.
+  claim every outlet: Outlet {
+    if result.switchings[Int(outlet)] is some(:cut(cutoff)) {
+      cutoff.is_borne_out()
+        and if cutoff.waiting is some(other) {
+          outranks(other, outlet, priorities)
+            and conditions.demands[Int(other)] > 0
+            and @is_cut(other)
+        }
     }
   }
 
@@ -154,6 +190,19 @@ pub fn Controller.step(
     gauge_before: situation.battery.gauge(),
     gauge_after,
   }
+}
+
+// What an outlet asks for, together with all those that it doesn't outrank.
+spec fn load_with(
+  outlet: Outlet,
+  demands: PerOutlet<Demand>,
+  priorities: PerOutlet<Priority>,
+) -> Int {
+  Outlet.all.sum(other => if outranks(outlet, other, priorities) { 0 } else { demands[Int(other)] })
+}
+
+spec fn Controller.reserve_from(self, outlet: Outlet, minute: Minute) -> Int {
+  if outlet.is_lamp { 0 } else { @lighting_reserve(minute) }
 }
 
 // **No order shrinks the reserve.** Two boxes that have learned the same still have, after a minute
