@@ -106,7 +106,9 @@ pub fn Controller.step(
   conditions: Conditions,
   priorities: PerOutlet<Priority>,
 ) -> Step {
-  // The battery pays for all that the outlets get.
+  // The battery pays for all that the outlets get, and ages only at midnight.
+  claim result.solar == (old @panel).output(conditions.sunshine)
+  claim if minute % (24 * 60) != 23 * 60 + 59 { @battery.capacity == old @battery.capacity }
   claim @battery.charge
     == min(old @battery.charge + result.solar - result.delivered.sum(), @battery.capacity)
 
@@ -163,6 +165,40 @@ pub fn Controller.step(
     }
   }
 
+  // **The order.** No outlet runs while a more important one is refused, or if it's switched off.
+  claim every first: Outlet {
+    every second: Outlet {
+      if outranks(first, second, priorities) and result.delivered[Int(second)] > 0 {
+        result.delivered[Int(first)] == conditions.demands[Int(first)]
+      }
+    }
+  }
+
+  claim every outlet: Outlet {
+    if priorities[Int(outlet)] is :off { result.delivered[Int(outlet)] == 0 }
+  }
+
+  // **A reason.** An outlet is off only by an order, for want of energy, or behind a more important
+  // one that's refused. That holds for every minute that it stays off.
+  claim every outlet: Outlet {
+    if @is_cut(outlet) {
+      priorities[Int(outlet)] is :off
+        or (old self).is_short_for(outlet, minute, conditions, priorities)
+        or Outlet.all.any(other => {
+          outranks(other, outlet, priorities)
+            and conditions.demands[Int(other)] > 0
+            and @is_cut(other)
+        })
+    }
+  }
+
+  // And an outlet that's short of energy doesn't run.
+  claim every outlet: Outlet {
+    if result.delivered[Int(outlet)] > 0 {
+      not (old self).is_short_for(outlet, minute, conditions, priorities)
+    }
+  }
+
   // The box learns from what was asked for, whatever the priorities are and whatever is cut.
   claim @habits.has_learned(old @habits, minute, conditions.demands)
 
@@ -203,6 +239,28 @@ spec fn load_with(
 
 spec fn Controller.reserve_from(self, outlet: Outlet, minute: Minute) -> Int {
   if outlet.is_lamp { 0 } else { @lighting_reserve(minute) }
+}
+
+// Whether running the outlet would leave the battery neither full nor with all that's kept from it.
+// One that was cut under its present priority also needs 5% of the battery to spare.
+spec fn Controller.is_short_for(
+  self,
+  outlet: Outlet,
+  minute: Minute,
+  conditions: Conditions,
+  priorities: PerOutlet<Priority>,
+) -> Bool {
+  left = @battery.charge
+    + @panel.output(conditions.sunshine)
+    - load_with(outlet, conditions.demands, priorities)
+  kept = @reserve_from(outlet, minute) + @held_from(outlet, minute, priorities)
+  spare = if @cut_under[Int(outlet)] == priorities[Int(outlet)] {
+    @battery.capacity / 20
+  } else {
+    0
+  }
+
+  left < @battery.capacity and 5 * (left - kept - spare) < @battery.capacity
 }
 
 // **No order shrinks the reserve.** Two boxes that have learned the same still have, after a minute
