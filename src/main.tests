@@ -158,6 +158,19 @@ test "a stretch counts once, however it's repeated or reordered" {
   })
 }
 
+test "a late or repeated wipe doesn't clean the panel again" {
+  with_server(() => {
+    _ = feed("2027-01-06T12:00 1440 wiped")
+    expect feed("2027-01-06T12:00 1440 wiped") == "OK clock=2027-01-07T12:00"
+    _ = feed("2027-01-07T12:00 1440")
+    expect feed("2027-01-06T12:00 1440 wiped") == "ERR turn clock=2027-01-08T12:00"
+
+    // Two midnights have left their dust.
+    _ = feed("2027-01-08T12:00 600 sun=1000")
+    expect ask("HEALTH").contains(" gave=496.0 expected=500.0")
+  })
+}
+
 // The reply to `CUTOFFS tv` after `evening`.
 fn evening_cutoffs() -> Text {
   "OK count=1\n2027-01-06T21:04 cause=reserve back=no priority=normal demand=50.0 load=56.0"

@@ -44,8 +44,21 @@ pub fn State.priorities(self) -> PerOutlet<Priority> {
 
 // Returns the outlet's setting afterward, which is `order` unless that was out of turn.
 pub fn State.give_order(edit self, outlet: Outlet, order: Setting) -> Setting {
+  spec was = old @setting(outlet)
+
+  // **Once.** The next revision is saved, for just that outlet. Any other order changes nothing.
+  claim if order.revision == was.revision + 1 {
+    @setting(outlet) == order
+      and @settings.differs_only_at(old @settings, outlet.name)
+      and identical(self, State { ..old self, settings: @settings })
+  } else {
+    identical(self, old self)
+  }
+
+  claim result == @setting(outlet)
+
   var setting = @setting(outlet)
-  if setting.obey(order) { @settings.put(outlet.name, setting) }
+  if order != setting and setting.obey(order) { @settings.put(outlet.name, setting) }
   setting
 }
 
@@ -57,6 +70,17 @@ pub fn State.clock(self) -> Minute? { @latest_stretch?.end }
 // Runs the stretch if it's the next one. Returns false if it's neither that nor a repeat of the
 // latest.
 pub fn State.run(edit self, stretch: Stretch) -> Bool {
+  spec is_next = old @clock() is none or old @clock() == stretch.start
+
+  // **Once.** A stretch that starts at the clock is run to its end. Any other changes nothing.
+  claim if is_next {
+    @latest_stretch == stretch and identical(@settings, old @settings)
+  } else {
+    identical(self, old self)
+  }
+
+  claim result == (is_next or old @latest_stretch == stretch)
+
   match feed.turn_of(stretch, @latest_stretch) {
     :next => {}
     :repeat => return true

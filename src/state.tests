@@ -68,3 +68,9 @@ test "the clock can't go back" {
   saved_state.run_rules(before, after, edit tx)
   expect tx.broken_rule is not none
 }
+
+test "an order that repeats a new box's setting saves nothing" {
+  var state = State {}
+  expect state.give_order(:tv, Setting { priority: :normal }) == Setting { priority: :normal }
+  expect state.settings.size() == 0
+}
