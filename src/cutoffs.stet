@@ -38,6 +38,12 @@ pub fn CutoffLog.latest(self, outlet: Outlet, through: Minute, limit: Size) -> L
   rows.to_list().map(((key, cutoff)) => Entry { at: key.1, cutoff, back: @restarts.get(key)?.at })
 }
 
+// `before` is the log as this change began.
+pub fn CutoffLog.is_unchanged_since(self, before: CutoffLog) -> Bool {
+  @cutoffs.all_changes(before.cutoffs, (_, _, _) => false)
+    and @restarts.all_changes(before.restarts, (_, _, _) => false)
+}
+
 pub fn guard_rules(
   before: CutoffLog,
   after: CutoffLog,

@@ -57,3 +57,8 @@ pub fn History.add_minute(edit self, minute: Minute, conditions: Conditions, ste
 pub fn History.latest(self, through: time.Date, limit: Size) -> List<(time.Date, Day)> {
   @days.all().through(through).reversed().limit(limit).to_list()
 }
+
+// `before` is the history as this change began.
+pub fn History.is_unchanged_since(self, before: History) -> Bool {
+  @days.all_changes(before.days, (_, _, _) => false)
+}

@@ -23,11 +23,32 @@ pub State is store.Tables
 pub const database = saved_state.Database<State>.new()
 
 pub State is saved_state.Stored {
-  // This runs after every change, and nothing is saved if a rule is broken.
+  // This runs after every change, and nothing is saved if a rule is broken. Each `proved require`
+  // shows that no request can break its rule.
   fn rules(before: State, after: State, edit tx: saved_state.Tx) {
     clock_goes_on = before.clock() is none
       or after.clock() is some(now) and before.clock() is some(then) and now >= then
-    tx.guard_rule("the clock never goes back", clock_goes_on)
+    kept_clock = tx.keeps_rule("the clock never goes back", clock_goes_on)
+    proved require kept_clock
+
+    in_turn = if after.latest_stretch == before.latest_stretch {
+      after.controller == before.controller
+        and after.cutoffs.is_unchanged_since(before.cutoffs)
+        and after.history.is_unchanged_since(before.history)
+    } else {
+      before.clock() is none or after.latest_stretch?.start == before.clock()
+    }
+
+    kept_turn = tx.keeps_rule("the box and its records change only with the next stretch", in_turn)
+    proved require kept_turn
+
+    next_revision = after.settings.all_changes(before.settings, (_, was, now) => {
+      now is some(setting) and setting.revision - 1 == (was?.revision else 0)
+    })
+
+    kept_revision = tx.keeps_rule("a setting changes only to its next revision", next_revision)
+    proved require kept_revision
+
     cutoffs.guard_rules(before.cutoffs, after.cutoffs, after.controller, edit tx)
   }
 }

@@ -60,13 +60,48 @@ test "the records are just the cutoffs and restarts that a watcher sees" (action
   }
 }
 
-test "the clock can't go back" {
+const idle = Conditions { sunshine: 0, demands: [0; 6] }
+
+// Returns the rule that an edit breaks, in a box that has had one order and has run across
+// midnight.
+fn rule_broken_by(make_edit: fn(edit State)) -> Text? {
   var before = State {}, tx = saved_state.fake_tx("", Moment.epoch())
-  before.live(10, Conditions { sunshine: 0, demands: [0; 6] })
+  before.order(:tv, :high)
+  for _ in 0..2 { before.live(240, idle) }
   var after = copy before
-  after.latest_stretch = none
+  make_edit(edit after)
   saved_state.run_rules(before, after, edit tx)
-  expect tx.broken_rule is not none
+  tx.broken_rule.map(rule => "{rule}")
+}
+
+test "the rules allow the next stretch and the next order" {
+  expect rule_broken_by(state => state.live(10, idle)) is none
+  expect rule_broken_by(state => state.order(each(Outlet.tv, Outlet.fan), :off)) is none
+}
+
+test "the clock can't go back" {
+  expect rule_broken_by(state => state.latest_stretch = none) == "the clock never goes back"
+}
+
+test "the box and its records can't change between stretches, and no minute can be skipped" {
+  rule = "the box and its records change only with the next stretch"
+  var box = Controller()
+  step = box.step(0, Conditions { sunshine: 0, demands: [1; 6] }, [:off; 6])
+  cut = step.switchings[0] else panic("the order cuts it")
+
+  expect rule_broken_by(state => state.controller.wipe_panel()) == rule
+  expect rule_broken_by(state => state.history.add_minute(0, idle, step)) == rule
+  expect rule_broken_by(state => state.cutoffs.record(:lamp1, 0, cut)) == rule
+  expect rule_broken_by(state => {
+    state.latest_stretch = Stretch { start: 9000, end: 9001, conditions: idle, is_wiped: false }
+  }) == rule
+}
+
+test "a setting can't be removed, or saved with any revision but the next" {
+  rule = "a setting changes only to its next revision"
+  wrong = Setting { priority: :low, revision: each(0, 1, 3) }
+  expect rule_broken_by(state => state.settings.put("tv", wrong)) == rule
+  expect rule_broken_by(state => state.settings.remove("tv")) == rule
 }
 
 test "an order that repeats a new box's setting saves nothing" {
