@@ -3,7 +3,7 @@ import server/saved_state
 import server/store
 import ./calendar { Minute }
 import ./controller { Controller, Cutoff, Switching }
-import ./outlets { Outlet }
+import ./outlets { Outlet, PerOutlet }
 
 // An outlet's name, and the minute in which it was cut.
 type Key = (Text, Minute)
@@ -21,6 +21,32 @@ pub fn CutoffLog.new() -> CutoffLog { CutoffLog {} }
 
 // `back` is when the power came back, if it has.
 pub data Entry { at: Minute, cutoff: Cutoff, back: Minute? }
+
+pub fn CutoffLog.record_minute(edit self, minute: Minute, switchings: PerOutlet<Switching?>) {
+  claim @gained_just(old self, minute, switchings)
+
+  for outlet in Outlet.all {
+    if switchings[Int(outlet)] is some(switching) { @record(outlet, minute, switching) }
+  }
+}
+
+// Whether this log has the cutoffs of `before`, and the new ones under their outlet and minute.
+pub spec fn CutoffLog.gained_just(
+  self,
+  before: CutoffLog,
+  minute: Minute,
+  switchings: PerOutlet<Switching?>,
+) -> Bool {
+  every outlet: Outlet {
+    every at: Minute {
+      if at == minute and switchings[Int(outlet)] is some(:cut(cutoff)) {
+        before.cutoffs.row((outlet.name, at)) is none and @cutoffs.row((outlet.name, at)) == cutoff
+      } else {
+        @cutoffs.row((outlet.name, at)) == before.cutoffs.row((outlet.name, at))
+      }
+    }
+  }
+}
 
 pub fn CutoffLog.record(edit self, outlet: Outlet, minute: Minute, switching: Switching) {
   match switching {

@@ -2,7 +2,7 @@
 import server/saved_state
 import server/store
 import ./calendar { Minute }
-import ./controller { Controller }
+import ./controller { Conditions, Controller }
 import ./cutoffs { CutoffLog }
 import ./feed { Stretch }
 import ./history { History }
@@ -102,6 +102,14 @@ pub fn State.run(edit self, stretch: Stretch) -> Bool {
 
   claim result == (is_next or old @latest_stretch == stretch)
 
+  // Each of its minutes is run once and in order, with its conditions and the saved priorities.
+  claim State.run_minute.calls.size == if is_next { stretch.end - stretch.start } else { 0 }
+  claim before State.run_minute(_, minute, conditions, priorities) {
+    minute == stretch.start + State.run_minute.calls.size
+      and conditions == stretch.conditions
+      and priorities == per_outlet(outlet => (old self).setting(outlet).priority)
+  }
+
   match feed.turn_of(stretch, @latest_stretch) {
     :next => {}
     :repeat => return true
@@ -110,16 +118,23 @@ pub fn State.run(edit self, stretch: Stretch) -> Bool {
 
   if stretch.is_wiped { @controller.wipe_panel() }
   priorities = @priorities()
-  for minute in stretch.start..stretch.end {
-    step = @controller.step(minute, stretch.conditions, priorities)
-    @history.add_minute(minute, stretch.conditions, step)
-    for outlet in Outlet.all {
-      if step.switchings[Int(outlet)] is some(switching) {
-        @cutoffs.record(outlet, minute, switching)
-      }
-    }
-  }
-
+  for minute in stretch.start..stretch.end { @run_minute(minute, stretch.conditions, priorities) }
   @latest_stretch = stretch
   true
+}
+
+fn State.run_minute(
+  edit self,
+  minute: Minute,
+  conditions: Conditions,
+  priorities: PerOutlet<Priority>,
+) {
+  // **The record.** The box takes one step, and the log gains just that step's cutoffs.
+  claim Controller.step.calls.size == 1
+  claim last Controller.step(_, minute, conditions, priorities) returned stepped
+    and @cutoffs.gained_just(old @cutoffs, minute, stepped.switchings)
+
+  step = @controller.step(minute, conditions, priorities)
+  @history.add_minute(minute, conditions, step)
+  @cutoffs.record_minute(minute, step.switchings)
 }
