@@ -3,7 +3,7 @@ import server/saved_state
 import server/store
 import ./calendar { Minute }
 import ./controller { Controller, Cutoff, Switching }
-import ./outlets { Outlet, PerOutlet }
+import ./outlets { Outlet, per_outlet, PerOutlet }
 
 // An outlet's name, and the minute in which it was cut.
 type Key = (Text, Minute)
@@ -24,8 +24,22 @@ pub data Entry { at: Minute, cutoff: Cutoff, back: Minute? }
 
 pub fn CutoffLog.record_minute(edit self, minute: Minute, switchings: PerOutlet<Switching?>) {
   claim @gained_just(old self, minute, switchings)
+  claim every outlet: Outlet {
+    @unended(outlet) - (old self).unended(outlet) == change_in_unended(switchings[Int(outlet)])
+  }
 
-  for outlet in Outlet.all {
+  for done, outlet in Outlet.all {
+    invariant @gained_just(old self, minute, per_outlet(other => if Int(other) < done {
+      switchings[Int(other)]
+    } else {
+      none
+    }))
+
+    invariant every other: Outlet {
+      @unended(other) - (old self).unended(other)
+        == if Int(other) < done { change_in_unended(switchings[Int(other)]) } else { 0 }
+    }
+
     if switchings[Int(outlet)] is some(switching) { @record(outlet, minute, switching) }
   }
 }
@@ -48,7 +62,25 @@ pub spec fn CutoffLog.gained_just(
   }
 }
 
+// How many more cutoffs than restarts an outlet has.
+pub spec fn CutoffLog.unended(self, outlet: Outlet) -> Int {
+  @cutoffs.count_in(:under(outlet.name)) - @restarts.count_in(:under(outlet.name))
+}
+
+spec fn change_in_unended(switching: Switching?) -> Int {
+  match switching {
+    some(:cut(_)) => 1
+    some(:restored) => -1
+    none => 0
+  }
+}
+
 pub fn CutoffLog.record(edit self, outlet: Outlet, minute: Minute, switching: Switching) {
+  claim every other: Outlet {
+    @unended(other) - (old self).unended(other)
+      == if other == outlet { change_in_unended(switching) } else { 0 }
+  }
+
   match switching {
     :cut(cutoff) => @cutoffs.insert((outlet.name, minute), cutoff)
     :restored => {
@@ -76,11 +108,10 @@ pub fn guard_rules(
   controller: Controller,
   edit tx: saved_state.Tx,
 ) {
-  tx.guard_rule(
-    "the record of a cutoff is never changed or removed",
-    after.cutoffs.all_old_rows(before.cutoffs, _ => false)
-      and after.restarts.all_old_rows(before.restarts, _ => false),
-  )
+  only_added = after.cutoffs.all_old_rows(before.cutoffs, _ => false)
+    and after.restarts.all_old_rows(before.restarts, _ => false)
+  kept_records = tx.keeps_rule("the record of a cutoff is never changed or removed", only_added)
+  proved require kept_records
 
   each_has_one = Outlet.all.all(outlet => {
     unended = after.cutoffs.count_under(outlet.name) - after.restarts.count_under(outlet.name)

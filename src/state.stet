@@ -50,8 +50,20 @@ pub State is saved_state.Stored {
     proved require kept_revision
 
     cutoffs.guard_rules(before.cutoffs, after.cutoffs, after.controller, edit tx)
+    if not tx.skips_proof {
+      proved require if before.log_agrees() { after.log_agrees() }
+    }
   }
 }
+
+// An outlet that's off has one cutoff with no restart, and any other has none.
+spec fn State.log_agrees(self) -> Bool {
+  every outlet: Outlet {
+    @cutoffs.unended(outlet) == if @controller.is_cut(outlet) { 1 } else { 0 }
+  }
+}
+
+pub proof fn a_new_log_agrees() { claim State {}.log_agrees() }
 
 // ## Orders
 
@@ -133,6 +145,7 @@ fn State.run_minute(
   claim Controller.step.calls.size == 1
   claim last Controller.step(_, minute, conditions, priorities) returned stepped
     and @cutoffs.gained_just(old @cutoffs, minute, stepped.switchings)
+  claim if (old self).log_agrees() { @log_agrees() }
 
   step = @controller.step(minute, conditions, priorities)
   @history.add_minute(minute, conditions, step)
