@@ -24,6 +24,13 @@ fn long_enough(token: keys.Key?) -> keys.Key? {
 }
 
 pub fn Tokens.admits(self, caller: Caller, token: Str) -> Bool {
+  claim if succeeds {
+    last keys.equal(compared, given) returned matched
+      and identical(compared, if caller is :feed { @feed } else { @support })
+      and given == token.bytes
+      and result == (matched is not none)
+  }
+
   key = match caller {
     :support => @support
     :feed => @feed

@@ -18,6 +18,10 @@ data Options is cli.Cli {
 }
 
 fn serve_until_stopped(address: net.Address, tokens: access.Tokens) {
+  // The saved data is read and changed only for a request whose token `answer` has checked.
+  claim never uses saved_state.Store except [talk.carry_out]
+  claim never uses talk.carry_out except [talk.answer]
+
   _serving = serving.begin()
   socket = net.listen_udp(address.host, address.port)
   Console.line("ready")

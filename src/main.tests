@@ -65,11 +65,40 @@ test "an order needs the support tools' token" {
   })
 }
 
+test "no command works with the other caller's token, or with one that's nearly right" {
+  with_server(() => {
+    _ = feed(evening)
+    status = ask("STATUS")
+    for command in [
+      "RUN 2027-01-06T22:00 60",
+      "PRIORITY tv off 1",
+      "STATUS",
+      "WHY tv",
+      "CUTOFFS tv",
+      "HISTORY",
+      "HEALTH",
+    ] {
+      (own, other) = if command.starts_with("RUN") {
+        (feed_token, support_token)
+      } else {
+        (support_token, feed_token)
+      }
+
+      for token in [Text(other), Text(own.first_bytes(17)), "{own}0", own.upper_ascii()] {
+        expect exchange("stranger", "{token} 1 {command}") == "1 ERR denied\n"
+      }
+    }
+
+    expect ask("STATUS") == status
+  })
+}
+
 test "the box won't start with a short token" {
+  (support, feeds) = each((support_token, "short"), ("0123456789abcde", feed_token))
   scenarios.run(
     main,
     autostart: false,
-    settings: ["SUPPORT_TOKEN={support_token}", "FEED_TOKEN=short"],
+    settings: ["SUPPORT_TOKEN={support}", "FEED_TOKEN={feeds}"],
     () => {
       expect scenarios.run_command("--listen 127.0.0.1:8090").exit_code == 2
     },

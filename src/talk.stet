@@ -51,9 +51,19 @@ fn reply_to(datagram: [u8], tokens: Tokens) -> Text? {
 // Both refusals are shorter than a token, so a forged sender's address can't be used to flood
 // anyone.
 fn answer(envelope: protocol.Envelope, tokens: Tokens) -> Text {
-  // No request is carried out unless it came with the token of the caller who may make it.
+  // A RUN is carried out only with the feed's token, and anything else only with the support
+  // tools'.
   claim before carry_out(request) {
-    Tokens.admits(_, request.caller(), envelope.token) returned true
+    if request is :run(_) {
+      Tokens.admits(_, :feed, envelope.token) returned true
+    } else {
+      Tokens.admits(_, :support, envelope.token) returned true
+    }
+  }
+
+  // Anyone else learns nothing, since what they're told depends only on what they sent.
+  claim if succeeds and carry_out never called {
+    result == if protocol.parse(envelope.words) is none { "ERR syntax" } else { "ERR denied" }
   }
 
   parsed = protocol.parse(envelope.words) else return "ERR syntax"

@@ -20,6 +20,7 @@ def start():
         [os.environ["PROGRAM"], "--listen", f"127.0.0.1:{PORT}"],
         env={**os.environ, "SUPPORT_TOKEN": SUPPORT, "FEED_TOKEN": FEED},
         stdout=subprocess.PIPE,
+        umask=0,
     )
     assert box.stdout.readline() == b"ready\n"
     return box
@@ -83,6 +84,10 @@ try:
         priorities = ["low", "normal", "high"] * 30
         replies = list(agents.map(lambda priority: ask(f"PRIORITY tv {priority} 1"), priorities))
     assert sum(reply.startswith("OK ") for reply in replies) == 30, replies
+
+    # No other user of this machine can read what the box has saved.
+    saved = ["data"] + [entry.path for entry in os.scandir("data")]
+    assert len(saved) > 1 and all(os.stat(path).st_mode & 0o077 == 0 for path in saved), saved
 
     box.terminate()
     assert box.wait(10) == 0
