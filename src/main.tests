@@ -327,3 +327,22 @@ test "a cutoff for the sake of a waiting outlet names it" {
     expect ask("WHY radio").contains("because the more important phone outlet was waiting")
   })
 }
+
+test "an explanation has the evidence of the cutoff's day, and not of today or the day asked about" {
+  with_server(() => {
+    _ = feed("2027-01-01T08:00 600 sun=1000")
+    _ = feed("2027-01-01T18:00 360 tv=50")
+    for day in 2..=31 { _ = feed("2027-01-{day.zero_pad(2)}T00:00 1440 sun=200") }
+    for day in 1..=9 { _ = feed("2027-02-0{day}T00:00 1440 sun=200") }
+    expect ask("HEALTH").contains("panel verdict=dusty percent=84 ")
+    expect ask("WHY tv").contains("was cut at 2027-01-01T") and not ask("WHY tv").contains("dusty")
+
+    _ = feed("2027-02-10T00:00 1440 sun=200 tv=50")
+    _ = feed("2027-02-11T00:00 1440 sun=200 wiped")
+    expect ask("HEALTH").contains("panel verdict=good percent=100 ")
+    for request in ["WHY tv", "WHY tv 2027-02-11T23:00"] {
+      expect ask(request)
+        .ends_with("The panel looked dusty: it gave 84% of what a clean one would.")
+    }
+  })
+}

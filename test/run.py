@@ -56,12 +56,15 @@ try:
     for day in range(730):
         feed(720, "sun=600")
         feed(300, "lamp1=3 lamp2=3 phone=2 tv=25")
-        feed(420)
+        feed(420, "fan=500" if day == 30 else "")
         if day == 30:
             assert ask("WHY tv") == "OK cause=none"
     before = everything()
     assert before["WHY lamp1"] == before["WHY lamp2"] == "OK cause=none"
     assert "looked dusty" in before["WHY tv"] and "looked worn" in before["WHY tv"], before["WHY tv"]
+
+    # The fan was cut in the second month, when the panel and the battery were still good.
+    assert "cut at 2027-02-" in before["WHY fan"] and "looked" not in before["WHY fan"], before["WHY fan"]
 
     box.kill()
     box.wait()
