@@ -257,6 +257,50 @@ test "whatever fails, a confirmed stretch is kept, and sending it again makes no
   })
 }
 
+test "whatever fails, a confirmed order is kept, and sending it again takes no second revision" {
+  with_server(() => {
+    reply = simulate(() => ask("PRIORITY tv high 1"))
+    if reply.starts_with("OK") {
+      expect ask("STATUS").contains("tv power=on priority=high revision=1")
+    }
+
+    expect ask("PRIORITY tv high 1", client: "retry") == "OK priority=high revision=1"
+  })
+}
+
+// A repeat has nothing of its own to save, so it could be answered before the first copy is safe.
+test "nobody is told of a change that's still on its way to the disk" {
+  with_server(() => {
+    _ = feed("2027-01-06T18:00 1")
+    set_disk_fault(:slow(60s))
+    for client in ["first", "repeat"] {
+      expect not feed("2027-01-06T18:01 1", client: "{client} feed").starts_with("OK")
+      expect not ask("PRIORITY tv high 1", client: "{client} agent").starts_with("OK")
+    }
+
+    status = ask("STATUS")
+    expect status.starts_with("OK clock=2027-01-06T18:01 ") and not status.contains("revision=1")
+  })
+}
+
+test "an order that races a stretch and its copy applies to all of the stretch, or to none of it" {
+  with_server(() => {
+    replies = simulate(only: [], () => tasks.map_index(3, i => {
+      if i == 1 {
+        ask("PRIORITY tv off 1")
+      } else {
+        feed("2027-01-06T18:00 2 tv=30", client: "feed-{i}")
+      }
+    }))
+
+    expect replies
+      == ["OK clock=2027-01-06T18:02", "OK priority=off revision=1", "OK clock=2027-01-06T18:02"]
+    day = ask("HISTORY")
+    expect day.ends_with(" minutes=2 solar=0.0 used=1.0 unmet=0.0 battery=99-100% cut=none")
+      or day.ends_with(" minutes=2 solar=0.0 used=0.0 unmet=1.0 battery=100-100% cut=tv:1")
+  })
+}
+
 test "the history splits a stretch at midnight" {
   with_server(() => {
     expect ask("HISTORY") == "OK count=0"
