@@ -199,6 +199,13 @@ pub fn Controller.step(
     }
   }
 
+  // An outlet that's off remembers the priority under which it was cut, for `is_short_for`.
+  claim every outlet: Outlet {
+    if @cut_under[Int(outlet)] is some(priority) {
+      priority == ((old @cut_under)[Int(outlet)] else priorities[Int(outlet)])
+    }
+  }
+
   // The box learns from what was asked for, whatever the priorities are and whatever is cut.
   claim @habits.has_learned(old @habits, minute, conditions.demands)
 

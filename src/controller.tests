@@ -73,6 +73,13 @@ test "a day ages the battery by what it gave" {
   expect controller.battery.capacity == battery.new_capacity - 1440 - 100 * watt_hour / 2500
 }
 
+test "what the panel gives straight to an outlet doesn't age the battery" {
+  var controller = Controller()
+  half_from_sun = Conditions { sunshine: 200, demands: [0, 0, 0, 0, 20 * watt, 0] }
+  for minute in 20 * 60..24 * 60 { _ = controller.step(minute, half_from_sun, first_priorities) }
+  expect controller.battery.capacity == battery.new_capacity - 1440 - 40 * watt_hour / 2500
+}
+
 // This is the harm that the reserve is for. The lamps take at most 10 W × 12 h of the 192 Wh.
 type LampWatts = Int where 1 <= it <= 5
 

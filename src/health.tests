@@ -59,3 +59,39 @@ test "the measured capacity stays within 1% of the true one, and shows the wear 
 
   expect home.health().battery?.is_worn() == true
 }
+
+test "the battery's evidence is what it gave in the last seven days, without the panel's share" {
+  var home = Home {}
+  half_from_sun = Conditions { sunshine: 100, demands: [0, 0, 0, 0, 10 * watt, 0] }
+  for minute in 0..8 * minutes_per_day {
+    conditions = if minute % minutes_per_day < 4 * 60 {
+      half_from_sun
+    } else {
+      Conditions { sunshine: 1000, demands: [0; 6] }
+    }
+
+    home.controller.wipe_panel()
+    home.history.add_minute(
+      minute,
+      conditions,
+      home.controller.step(minute, conditions, [:normal; 6]),
+    )
+  }
+
+  evidence = examine(home.history, time.Date.from_day_number(7)).battery else panic("it was used")
+  expect evidence.since.day_number() == 1 and evidence.gave == 7 * 20 * watt_hour
+}
+
+test "the panel is judged over the fewest days that should have given 100 Wh" {
+  // A clean panel would give 50 Wh a day at 125 W/m².
+  (sunshine, first_day) = each((125, 3), (124, 2))
+  var home = Home {}
+  home.live(days: 5, sunshine: Sunshine.of(sunshine) else panic("it's in range"))
+  expect home.health().panel?.since.day_number() == first_day
+}
+
+test "a battery is worn only under 80% of its first capacity" {
+  (gave, is_worn) = each((192 * watt_hour, false), (192 * watt_hour - 1, true))
+  since = time.Date.from_day_number(0)
+  expect BatteryEvidence { since, gave, gauge_fall: 1000 }.is_worn() == is_worn
+}

@@ -114,6 +114,8 @@ pub fn State.run(edit self, stretch: Stretch) -> Bool {
 
   claim result == (is_next or old @latest_stretch == stretch)
 
+  claim Controller.wipe_panel.calls.size == if is_next and stretch.is_wiped { 1 } else { 0 }
+
   // Each of its minutes is run once and in order, with its conditions and the saved priorities.
   claim State.run_minute.calls.size == if is_next { stretch.end - stretch.start } else { 0 }
   claim before State.run_minute(_, minute, conditions, priorities) {
