@@ -173,6 +173,37 @@ test "the status shows an evening on which the television was cut" {
   })
 }
 
+test "the status shows what's kept at that hour, and the floor of a battery that has aged" {
+  with_server(() => {
+    for day in 1..=30 {
+      _ = feed("2027-01-{day.zero_pad(2)}T00:00 1440 sun=1000 lamp1=2 lamp2=1 phone=4 tv=5")
+    }
+
+    _ = feed("2027-01-31T00:00 120 sun=1000")
+    _ = ask("PRIORITY lamp1 high 1")
+
+    // Four hours of the night are left, and each need has a tenth to spare.
+    expect ask("STATUS") == """
+      OK clock=2027-01-31T02:00 charge=239.3 capacity=239.3 floor=47.9 reserve=13.2
+      lamp1 power=on priority=high revision=1 held=0.0
+      lamp2 power=on priority=normal revision=0 held=8.8
+      phone power=on priority=high revision=0 held=0.0
+      radio power=on priority=normal revision=0 held=17.6
+      tv power=on priority=normal revision=0 held=17.6
+      fan power=on priority=low revision=0 held=39.6
+      """
+  })
+}
+
+test "a day's range takes in its last minute, and WHY gives that outlet's own priority" {
+  with_server(() => {
+    _ = feed("2027-01-06T12:00 23 fan=500")
+    expect ask("WHY fan").ends_with("It's still off, and its priority is low.")
+    _ = feed("2027-01-06T12:23 1 lamp1=500")
+    expect ask("HISTORY").contains(" battery=34-100% ")
+  })
+}
+
 test "a stretch counts once, however it's repeated or reordered" {
   with_server(() => {
     for _ in 0..2 {
