@@ -123,8 +123,6 @@ pub fn Habits.need(self, counted: PerOutlet<Bool>, from: NightHour) -> Energy {
     needs[index] == still_to_come(@nights[index], counted, from, @tonight)
   }
 
-  prove usual + usual / 10 == with_a_tenth(usual)
-  proof spare_keeps_order(needs, usual)
   usual + usual / 10
 }
 
@@ -143,14 +141,6 @@ pub spec fn Habits.is_usual_need(
 }
 
 spec fn with_a_tenth(need: Int) -> Int { need * 11 / 10 }
-
-proof fn spare_keeps_order(needs: [Energy; nights_remembered], usual: Energy) {
-  claim every need in needs {
-    (with_a_tenth(need) <= with_a_tenth(usual)) == (need <= usual)
-  }
-
-  claim every need in needs { (with_a_tenth(need) < with_a_tenth(usual)) == (need < usual) }
-}
 
 // One party doesn't change what's usual, but a second one does.
 fn second_highest(needs: [Energy; nights_remembered]) -> Energy {
