@@ -74,14 +74,37 @@ A cutoff's `cause` is `floor`, `reserve`, `priority` (it would have used what's 
 
 ## What's proved
 For any sunshine, usage and priorities:
+
+**The lights and the floor**
 - The battery never goes below a fifth of its capacity, and whatever the outlets get comes out of it or the panel.
-- A minute in which an optional outlet runs ends with the lighting reserve whole, or the battery full. The size of that reserve is only tested.
-- An outlet gets all that it asks for unless it's cut. The controller reports a cutoff in just the minute that the outlet goes off, with that minute's charge, solar power, demand and priority.
-- Given a minute's figures, no outlet runs while a more important one is refused, and a cutoff's cause agrees with its reading. If there's enough for every demand and all that's kept, with 5% to spare, only an order keeps an outlet off. Gathering those figures is only tested.
-- The check of a RUN passes only one that starts where the last one ended, and the check of an order passes only the next revision or a repeat. That the saved state goes by those checks is only tested.
-- A request is carried out only after its token has passed the check for its kind of caller. That check, and which commands each caller has, are only tested.
+- A minute in which an optional outlet runs ends with the lighting reserve whole, or the battery full.
+- That reserve is what the lamps asked for from this hour until dawn, on the second highest of the seven nights that the box remembers, plus a tenth. What they've already asked for tonight is taken off, hour by hour. By day it covers the whole night. What's `held` for higher priorities is worked out in the same way, for lamps too.
+- The box learns from what was asked for between 18:00 and 06:00, whatever was cut or switched off, so no order changes the reserve, then or on a later night. Each night that asked for a lamp replaces the oldest.
+
+**Cutoffs**
+- An outlet gets all that it asks for unless it's cut, and none runs while a more important one is refused.
+- In every minute that an outlet is off, it has been switched off, or there's too little energy for it, or a more important one is being refused. One that's switched off or has too little doesn't run. Too little includes the 5% that a restart waits for.
+- A cutoff is added to the record in just the minute that the outlet goes off, under that outlet and minute. Every figure of its reading is that minute's, and its cause agrees with them.
+- No request changes or removes the record of a cutoff. An outlet that's off has exactly one cutoff with no restart, and any other has none.
+
+**Requests**
+- A RUN that starts at the box's clock is accepted, and runs each of its minutes once, with its conditions and the saved priorities. A PRIORITY with the next revision is saved, and changes nothing else. Any other RUN or PRIORITY, whether repeated, late or early, leaves all of the saved data as it was.
+- No request sets the clock back, skips a minute or a revision, or changes the box or its records without running the next minutes.
+- The saved data is read or changed only for a RUN whose token matched the feed's, or another command whose token matched the support tools'. What anyone else is told doesn't depend on it.
+
+### Where the proofs stop
+- They begin at a request that has been parsed, and end at the saved data. Parsing, finding the rows for a query, and the wording and figures of replies are only tested. So is the hand-over of a request to `State.run` or `State.give_order`.
+- They take the store's tables and the comparison of tokens on trust, and say nothing of how long a reply takes.
+- They're about requests that finish, and don't rule out a panic. One that panics saves nothing.
+- The reserve is proved to match the past nights. A night that needs more can still lose a lamp.
 
 ## What's checked or tested
-Three rules are checked at every change, and nothing is saved if one is broken. The record of a cutoff is never changed or removed. An outlet that's off has exactly one cutoff with no restart, and any other has none. The clock never goes back.
+Five rules are checked at every change as well as proved, and nothing is saved if one is broken. They're those above about the record of a cutoff, cutoffs with no restart, the clock, changes between one RUN and the next, and revisions.
 
-The rest is only tested. That includes the learning, that the usual lights last until dawn, that each cutoff is saved with the right time, the histories, the evidence of dust and wear, the wording of replies, and that confirmed changes survive crashes and power failures.
+The rest is only tested:
+- that the usual lights last until dawn, and what a new box assumes
+- what the panel gives, and how fast dust gathers and the battery ages
+- the time at which a cutoff's power came back
+- the histories, the evidence of dust and wear, and that WHY uses the evidence of the cutoff's day
+- that confirmed changes survive crashes and power failures, and that requests can arrive at the same time
+- reading the tokens at startup, and that other users of the machine can't read the data
