@@ -290,12 +290,34 @@ test "whatever fails, a confirmed stretch is kept, and sending it again makes no
 
 test "whatever fails, a confirmed order is kept, and sending it again takes no second revision" {
   with_server(() => {
-    reply = simulate(() => ask("PRIORITY tv high 1"))
+    // The order has a client of its own, since a repeated datagram leaves a second reply there.
+    reply = simulate(() => ask("PRIORITY tv high 1", client: "first"))
     if reply.starts_with("OK") {
       expect ask("STATUS").contains("tv power=on priority=high revision=1")
     }
 
     expect ask("PRIORITY tv high 1", client: "retry") == "OK priority=high revision=1"
+  })
+}
+
+test "an order that the network repeats while the disk falters takes one revision" {
+  with_server(() => {
+    faults = "repeated(datagram, 1), error(Disk.stat_file, 1, failed(other))"
+    reply = simulate(replay: faults, () => ask("PRIORITY tv high 1", client: "first"))
+    expect reply == "OK priority=high revision=1"
+    expect ask("STATUS").contains("tv power=on priority=high revision=1")
+  })
+}
+
+test "once its disk works again, the box takes the stretch that it couldn't save" {
+  with_server(() => {
+    _ = feed("2027-01-06T17:00 60")
+    set_disk_fault(each(:full, :error))
+    expect not feed(evening).starts_with("OK")
+    set_disk_fault(:ok)
+    scenarios.wait(30s)
+    expect feed(evening, client: "retry") == "OK clock=2027-01-06T22:00"
+    expect ask("CUTOFFS tv") == evening_cutoffs()
   })
 }
 
