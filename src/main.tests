@@ -443,3 +443,21 @@ test "an explanation has the evidence of the cutoff's day, and not of today or t
     }
   })
 }
+
+test "a lamp that was cut last night has the reserve that was kept for it tonight" {
+  with_server(() => {
+    for day in 1..=6 {
+      _ = feed("2027-01-0{day}T18:00 180 lamp1=3")
+      _ = feed("2027-01-0{day}T21:00 1260 sun=800")
+    }
+
+    // One long night takes the battery to its floor, and a dull day just refills the reserve.
+    _ = feed("2027-01-07T18:00 720 lamp1=20")
+    _ = feed("2027-01-08T06:00 720 sun=18")
+    expect ask("STATUS").contains(" charge=58.7 capacity=239.8 floor=48.0 reserve=9.9\n")
+
+    _ = feed("2027-01-08T18:00 180 lamp1=3")
+    expect ask("WHY lamp1").ends_with("It came back at 2027-01-08T18:00.")
+    expect ask("STATUS").contains("lamp1 power=on ")
+  })
+}
