@@ -16,6 +16,14 @@ fn evening(uses: [(Outlet, Watts, Hours)]) -> Evening {
   all
 }
 
+// `elapsed` is in minutes since dusk.
+fn demands_of(uses: Evening, elapsed: Int) -> PerOutlet<Demand> {
+  per_outlet<Demand>(outlet => {
+    use = uses[Int(outlet)]
+    if elapsed < use.hours * 60 { use.watts * watt } else { 0 }
+  })
+}
+
 // Runs from one dusk to the next, and returns the cutoffs, each with its time of day.
 fn Controller.live(
   edit self,
@@ -27,10 +35,7 @@ fn Controller.live(
   for elapsed in 0..minutes_per_day {
     conditions = Conditions {
       sunshine: if elapsed >= 12 * 60 { sunshine } else { 0 },
-      demands: per_outlet<Demand>(outlet => {
-        use = uses[Int(outlet)]
-        if elapsed < use.hours * 60 { use.watts * watt } else { 0 }
-      }),
+      demands: demands_of(uses, elapsed),
     }
 
     step = @step(dusk + elapsed, conditions, priorities)
@@ -97,6 +102,45 @@ test "the usual lights last until dawn, whatever else is plugged in and whatever
 
   for _ in 0..2 { _ = controller.live(usual) }
   expect controller.live(greedy, priorities: priorities).all(cutoff => not cutoff.0.is_lamp)
+}
+
+test "a reserve that's whole at dusk lasts the usual lights, whatever happened the night before" (
+  lamps: [(LampWatts, Hours); 2],
+  last_night: Evening,
+  others: Evening,
+  orders: PerOutlet<Priority>,
+) {
+  set_time_limit(120s)
+  var controller = Controller(), tonight = others, priorities = orders
+  most_hours = each(1, 12)  // A small reserve is the harder case, so half of the runs have one.
+  for index, (watts, hours) in lamps {
+    tonight[index] = Use { watts, hours: min(hours, most_hours) }
+    if priorities[index] is :off { priorities[index] = :normal }
+  }
+
+  for _ in 0..7 {
+    for elapsed in 0..12 * 60 {
+      controller.habits.observe(dusk + elapsed, demands_of(tonight, elapsed))
+    }
+  }
+
+  // The day between the two nights has only as much sun as the reserve needs.
+  for elapsed in 0..minutes_per_day {
+    is_short = controller.battery.charge
+      < controller.battery.floor() + controller.lighting_reserve(dusk + elapsed)
+    conditions = Conditions {
+      sunshine: if elapsed >= 12 * 60 and is_short { 1000 } else { 0 },
+      demands: demands_of(last_night, elapsed),
+    }
+
+    _ = controller.step(dusk + elapsed, conditions, priorities)
+  }
+
+  for elapsed in 0..12 * 60 {
+    demands = demands_of(tonight, elapsed)
+    step = controller.step(dusk + elapsed, Conditions { sunshine: 0, demands }, priorities)
+    expect step.delivered[..2] == demands[..2]
+  }
 }
 
 test "a television that's on all through a dull day leaves the evening's lamps their share" {
