@@ -33,7 +33,7 @@ The outlets are `lamp1` and `lamp2`, and the optional `phone`, `radio`, `tv` and
 | `reserve` | what the lamps usually need from now until dawn | optional outlets |
 | `held` | what outlets of a higher priority usually need until dawn | lower priorities of the same kind |
 
-The usual need is the second highest of the last seven nights, plus a tenth. An outlet that was cut comes back once there's 5% of the battery to spare. NOTES.md has the finer rules.
+The usual need is the second highest of the last seven nights, plus a tenth. An outlet that was cut comes back once there's 5% of the battery to spare. At 18:00 a lamp doesn't wait for that, so it can use whatever the day has saved. NOTES.md has the finer rules.
 
 ## The protocol
 A request is one datagram, `TOKEN TAG COMMAND`, and its reply is one too, `TAG OK …` or `TAG ERR word`. Each has at most 1,200 bytes. The tag is any number of up to 12 digits. A datagram of another shape gets no reply. If a reply doesn't come, send the same request again, which is always safe.
@@ -83,7 +83,7 @@ For any sunshine, usage and priorities:
 
 **Cutoffs**
 - An outlet gets all that it asks for unless it's cut, and none runs while a more important one is refused.
-- In every minute that an outlet is off, it has been switched off, or there's too little energy for it, or a more important one is being refused. One that's switched off or has too little doesn't run. Too little includes the 5% that a restart waits for.
+- In every minute that an outlet is off, it has been switched off, or there's too little energy for it, or a more important one is being refused. One that's switched off or has too little doesn't run. Too little includes the 5% that a restart waits for, where it has to.
 - A cutoff is added to the record in just the minute that the outlet goes off, under that outlet and minute. Every figure of its reading is that minute's, and its cause agrees with them.
 - No request changes or removes the record of a cutoff. An outlet that's off has exactly one cutoff with no restart, and any other has none.
 
@@ -102,7 +102,7 @@ For any sunshine, usage and priorities:
 Five rules are checked at every change as well as proved, and nothing is saved if one is broken. They're those above about the record of a cutoff, cutoffs with no restart, the clock, changes between one RUN and the next, and revisions.
 
 The rest is only tested:
-- that the usual lights last until dawn, and what a new box assumes
+- that a reserve that's whole at dusk lasts the usual lights until dawn, and what a new box assumes
 - what the panel gives, and how fast dust gathers and the battery ages
 - the time at which a cutoff's power came back
 - the histories, the evidence of dust and wear, and that WHY uses the evidence of the cutoff's day

@@ -23,6 +23,9 @@ pub fn night_hour(minute: Minute) -> NightHour? {
   NightHour.of((minute / 60 - dusk_hour).floor_mod(24))
 }
 
+// Whether this is 18:00.
+pub fn begins_night(minute: Minute) -> Bool { minute % minutes_per_day == dusk_hour * 60 }
+
 // Whether this is 05:59.
 pub fn ends_night(minute: Minute) -> Bool {
   night_hour(minute) == night_hours - 1 and minute % 60 == 59

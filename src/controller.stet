@@ -210,6 +210,17 @@ pub fn Controller.step(
   claim @habits.has_learned(old @habits, minute, conditions.demands)
 
   situation = @situation(minute, conditions, priorities)
+  prove situation.is_dusk == (minute % (24 * 60) == 18 * 60)
+  prove every outlet: Outlet {
+    situation.reading(outlet).load == load_with(outlet, conditions.demands, priorities)
+  }
+
+  prove every outlet: Outlet {
+    if situation.verdict(outlet) is not :on and situation.waiting_ahead_of(outlet) is none {
+      priorities[Int(outlet)] is :off or @is_short_for(outlet, minute, conditions, priorities)
+    }
+  }
+
   drawn = situation.drawn()
   delivered = per_outlet(outlet => situation.delivered(outlet))
   prove drawn == delivered.sum()  // This makes the proof of the first claim quick.
@@ -219,6 +230,11 @@ pub fn Controller.step(
 
   switchings = per_outlet(outlet => switching(situation, outlet))
   @cut_under = per_outlet(outlet => cut_under_afterward(situation, outlet))
+  prove every outlet: Outlet {
+    if situation.waiting_ahead_of(outlet) is some(other) {
+      outranks(other, outlet, priorities) and conditions.demands[Int(other)] > 0 and @is_cut(other)
+    }
+  }
 
   @habits.observe(minute, conditions.demands)
   if calendar.ends_day(minute) {
@@ -249,7 +265,8 @@ spec fn Controller.reserve_from(self, outlet: Outlet, minute: Minute) -> Int {
 }
 
 // Whether running the outlet would leave the battery neither full nor with all that's kept from it.
-// One that was cut under its present priority also needs 5% of the battery to spare.
+// One that was cut under its present priority also needs 5% of the battery to spare, unless it's a
+// lamp at 18:00.
 spec fn Controller.is_short_for(
   self,
   outlet: Outlet,
@@ -261,7 +278,8 @@ spec fn Controller.is_short_for(
     + @panel.output(conditions.sunshine)
     - load_with(outlet, conditions.demands, priorities)
   kept = @reserve_from(outlet, minute) + @held_from(outlet, minute, priorities)
-  spare = if @cut_under[Int(outlet)] == priorities[Int(outlet)] {
+  is_lamp_at_dusk = outlet.is_lamp and minute % (24 * 60) == 18 * 60
+  spare = if @cut_under[Int(outlet)] == priorities[Int(outlet)] and not is_lamp_at_dusk {
     @battery.capacity / 20
   } else {
     0
@@ -326,5 +344,6 @@ fn Controller.situation(
       held: @held_from(outlet, minute, priorities),
       cut_under: @cut_under[Int(outlet)],
     }),
+    is_dusk: calendar.begins_night(minute),
   }
 }

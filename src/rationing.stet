@@ -17,6 +17,7 @@ pub data Situation {
   solar: panel.Output,
   lighting_reserve: Energy,
   sockets: PerOutlet<Socket>,
+  is_dusk: Bool = false,  // whether this is the night's first minute
 }
 
 // All that one outlet was judged by. `load` is the demand of the outlets of its rank or higher, and
@@ -82,11 +83,13 @@ pub fn Situation.reading(self, outlet: Outlet) -> Reading {
   }
 }
 
-// A new priority waives the wait for a restart, so that an agent's order takes effect at once.
+// A new priority waives the wait for a restart, so that an agent's order takes effect at once. So
+// does dusk for a lamp, since the wait may be for more than the whole lighting reserve.
 fn Situation.can_afford(self, outlet: Outlet) -> Bool {
   socket = @socket(outlet)
   reading = @reading(outlet)
-  margin = if socket.cut_under == socket.priority { reading.capacity / restart_divisor } else { 0 }
+  must_wait = socket.cut_under == socket.priority and not (outlet.is_lamp and @is_dusk)
+  margin = if must_wait { reading.capacity / restart_divisor } else { 0 }
   reading.objection() is none and reading.leaves(reading.reserve + reading.held + margin)
 }
 

@@ -52,6 +52,14 @@ test "an outlet that was cut waits for 12 Wh more, unless it has a new priority"
   expect short.verdict(:tv) == :on
 }
 
+test "at dusk, only a lamp comes back without the 12 Wh" {
+  var situation = evening(55)
+  situation.lighting_reserve = 0
+  situation.is_dusk = true
+  for outlet in [Outlet.lamp1, Outlet.tv] { situation.edit_socket(outlet).cut_under = :normal }
+  expect situation.verdict(:lamp1) == :on and situation.verdict(:tv) == :still_off
+}
+
 test "the television doesn't run while a lamp waits to restart" {
   var situation = evening(55)
   situation.lighting_reserve = 0
