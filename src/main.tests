@@ -461,3 +461,17 @@ test "a lamp that was cut last night has the reserve that was kept for it tonigh
     expect ask("STATUS").contains("lamp1 power=on ")
   })
 }
+
+test "passing clouds don't make a new battery seem to hold less" {
+  with_server(() => {
+    // The battery is full between the clouds, and each takes a minute of a phone's charging from
+    // it.
+    for minute in 0..30 {
+      _ = feed("2027-01-06T17:{(2 * minute).zero_pad(2)} 1 phone=2")
+      _ = feed("2027-01-06T17:{(2 * minute + 1).zero_pad(2)} 1 phone=2 sun=500")
+    }
+
+    _ = feed("2027-01-06T18:00 240 tv=12")
+    expect ask("HEALTH").ends_with(" gave=49.0 gauge_fell=20% holds=240.0")
+  })
+}
