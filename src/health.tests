@@ -60,6 +60,32 @@ test "the measured capacity stays within 1% of the true one, and shows the wear 
   expect home.health().battery?.is_worn() == true
 }
 
+// A spell of sun or cloud, and what a phone asks for meanwhile.
+type SpellMinutes = Int where 1 <= it <= 10
+type Milliwatts = Int where 0 <= it <= 20 * watt
+data Spell { minutes: SpellMinutes, is_sunny: Bool, phone: Milliwatts }
+
+test "the measured capacity is the true one, however the day's use is broken up" (
+  spells: [Spell; 4],
+) {
+  var home = Home {}
+  pattern = spells.flat_map(spell => List.filled(spell.minutes, Conditions {
+    sunshine: if spell.is_sunny { 1000 } else { 0 },
+    demands: [0, 0, spell.phone, 0, 0, 0],
+  }))
+
+  // The evening's lamp takes enough for a verdict, if the day didn't.
+  evening = Conditions { sunshine: 0, demands: [15 * watt, 0, 0, 0, 0, 0] }
+  for minute in 6 * 60..22 * 60 {
+    conditions = if minute < 18 * 60 { pattern[minute % pattern.size] } else { evening }
+    step = home.controller.step(minute, conditions, [:normal; 6])
+    home.history.add_minute(minute, conditions, step)
+  }
+
+  evidence = home.health().battery else panic("a quarter of the battery was used")
+  expect (evidence.capacity() - home.controller.battery.capacity).abs() <= watt_hour / 100
+}
+
 test "the battery's evidence is what it gave in the last seven days, without the panel's share" {
   var home = Home {}
   half_from_sun = Conditions { sunshine: 100, demands: [0, 0, 0, 0, 10 * watt, 0] }
