@@ -1,13 +1,18 @@
 // The battery, which holds less as it ages. Other modules can't write its fields.
 import server/store
 import ./panel
-import ./units { Energy, Permille, watt_hour }
+import ./units { Energy, watt_hour }
 
 pub const new_capacity = 240 * watt_hour
 const min_capacity = new_capacity * 3 / 10
 
 pub type Capacity = Int where min_capacity <= it <= new_capacity
 pub type Charge = Int where 0 <= it <= new_capacity
+
+// The gauge is in billionths. The evidence of wear adds up its fall over every minute of a week, so
+// a coarser one would count each small dip as more than it is.
+pub const full_gauge = 1_000_000_000
+pub type Gauge = Int where 0 <= it <= full_gauge
 
 pub type Battery {
   pub readonly capacity: Capacity = new_capacity,
@@ -24,7 +29,7 @@ pub fn Battery.new() -> Battery { Battery {} }
 pub fn Battery.floor(self) -> Charge { @capacity.ceil_div(5) }
 
 // How full the battery is, as its voltage shows.
-pub fn Battery.gauge(self) -> Permille { @charge * 1000 / @capacity }
+pub fn Battery.gauge(self) -> Gauge { @charge * full_gauge / @capacity }
 
 // Runs for a minute. The load takes the panel's power first, and what doesn't fit is spilled.
 pub fn Battery.run(edit self, solar: panel.Output, load: Energy) {

@@ -3,7 +3,7 @@ import ./units { watt }
 test "a battery gives what the sun doesn't, and takes no more than it holds" {
   var battery = Battery()
   for _ in 0..60 { battery.run(solar: 10 * watt, load: 70 * watt) }
-  expect battery.charge == 180 * watt_hour and battery.gauge() == 750
+  expect battery.charge == 180 * watt_hour and battery.gauge() == 750_000_000
 
   for _ in 0..120 { battery.run(solar: 50 * watt, load: 0) }
   expect battery.charge == 240 * watt_hour

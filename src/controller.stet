@@ -1,12 +1,12 @@
 // The box itself, with its panel and its battery, a minute at a time.
 import server/store
-import ./battery { Battery }
+import ./battery { Battery, Gauge }
 import ./calendar { Minute, NightHour }
 import ./habits { Habits }
 import ./outlets { Outlet, outlet_count, outranks, per_outlet, PerOutlet, Priority, rank }
 import ./panel { Panel }
 import ./rationing { Cause, Reading, Situation, Socket }
-import ./units { Demand, Energy, Permille, Sunshine }
+import ./units { Demand, Energy, Sunshine }
 
 pub data Conditions { sunshine: Sunshine, demands: PerOutlet<Demand> }
 
@@ -38,8 +38,8 @@ pub data Step {
   solar: panel.Output,
   delivered: PerOutlet<Demand>,
   switchings: PerOutlet<Switching?>,
-  gauge_before: Permille,
-  gauge_after: Permille,
+  gauge_before: Gauge,
+  gauge_after: Gauge,
 }
 
 pub type Controller {

@@ -60,7 +60,7 @@ fn health_at(percent: u8) -> Health {
     battery: BatteryEvidence {
       since,
       gave: battery.new_capacity * percent / 100,
-      gauge_fall: 1000,
+      gauge_fall: battery.full_gauge,
     },
   }
 }

@@ -1,6 +1,6 @@
 // Looks for a dusty panel or a worn battery. It goes only by what a real box could measure.
 import time
-import ./battery
+import ./battery { full_gauge }
 import ./history { Day, History }
 import ./units { Energy, watt_hour }
 
@@ -8,7 +8,7 @@ const days_considered = 7
 
 // Less than this says too little.
 const min_clean_solar = 100 * watt_hour
-const min_gauge_fall = 200
+const min_gauge_fall = full_gauge / 5
 
 const dusty_below_percent = 85
 const worn_below_percent = 80
@@ -20,10 +20,10 @@ pub fn PanelEvidence.percent(self) -> Int { @gave * 100 / @expected }
 
 pub fn PanelEvidence.is_dusty(self) -> Bool { @percent() < dusty_below_percent }
 
-// What the battery gave since a date, and how far its gauge fell meanwhile, in thousandths.
+// What the battery gave since a date, and how far its gauge fell meanwhile.
 pub data BatteryEvidence { since: time.Date, gave: Energy, gauge_fall: Int } where gauge_fall > 0
 
-pub fn BatteryEvidence.capacity(self) -> Energy { @gave * 1000 / @gauge_fall }
+pub fn BatteryEvidence.capacity(self) -> Energy { @gave * full_gauge / @gauge_fall }
 
 pub fn BatteryEvidence.percent(self) -> Int { @capacity() * 100 / battery.new_capacity }
 

@@ -119,5 +119,5 @@ test "the panel is judged over the fewest days that should have given 100 Wh" {
 test "a battery is worn only under 80% of its first capacity" {
   (gave, is_worn) = each((192 * watt_hour, false), (192 * watt_hour - 1, true))
   since = time.Date.from_day_number(0)
-  expect BatteryEvidence { since, gave, gauge_fall: 1000 }.is_worn() == is_worn
+  expect BatteryEvidence { since, gave, gauge_fall: full_gauge }.is_worn() == is_worn
 }

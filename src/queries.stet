@@ -1,5 +1,6 @@
 // The replies to the requests that only read. Each has to fit in one datagram.
 import time
+import ./battery { full_gauge }
 import ./calendar { Minute }
 import ./cutoffs { Entry }
 import ./explain { explain }
@@ -109,5 +110,5 @@ fn battery_line(found: BatteryEvidence?) -> Text {
   evidence = found else return "battery verdict=unknown"
   "battery verdict={if evidence.is_worn() { "worn" } else { "good" }} percent={evidence.percent()}"
     + " since={evidence.since} gave={format_energy(evidence.gave)}"
-    + " gauge_fell={evidence.gauge_fall / 10}% holds={format_energy(evidence.capacity())}"
+    + " gauge_fell={evidence.gauge_fall * 100 / full_gauge}% holds={format_energy(evidence.capacity())}"
 }

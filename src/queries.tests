@@ -62,7 +62,12 @@ test "a cutoff's line has each figure of its reading under its own name" {
 }
 
 test "a worn battery is reported with its evidence" {
-  evidence = BatteryEvidence { since: calendar.date_of(0), gave: 90 * watt_hour, gauge_fall: 500 }
+  evidence = BatteryEvidence {
+    since: calendar.date_of(0),
+    gave: 90 * watt_hour,
+    gauge_fall: full_gauge / 2,
+  }
+
   expect battery_line(evidence)
     == "battery verdict=worn percent=75 since=1970-01-01 gave=90.0 gauge_fell=50% holds=180.0"
 }
