@@ -475,3 +475,21 @@ test "passing clouds don't make a new battery seem to hold less" {
     expect ask("HEALTH").ends_with(" gave=49.0 gauge_fell=20% holds=240.0")
   })
 }
+
+test "an explanation still blames the dust after the panel is wiped that day" {
+  with_server(() => {
+    for day in 1..=31 { _ = feed("2027-01-{day.zero_pad(2)}T00:00 1440 sun=200") }
+    for day in 1..=9 { _ = feed("2027-02-0{day}T00:00 1440 sun=200") }
+    _ = feed("2027-02-10T00:00 360 tv=50")
+    blame = "The panel looked dusty: it gave 84% of what a clean one would."
+    expect ask("WHY tv").ends_with(blame)
+
+    _ = feed("2027-02-10T06:00 720 sun=800 wiped")
+    expect ask("HEALTH").contains("panel verdict=good percent=100 ")
+    expect ask("WHY tv").ends_with(blame)
+
+    power_loss()
+    start([])
+    expect ask("WHY tv").ends_with(blame)
+  })
+}
