@@ -1,5 +1,8 @@
 import ./calendar { last_minute }
 import ./controller { Conditions }
+import ./explain { explain }
+import ./health
+import ./queries
 import ./units { watt }
 
 type Length = Int where 1 <= it <= 240
@@ -10,9 +13,9 @@ fn State.order(edit self, outlet: Outlet, priority: Priority) {
   _ = @give_order(outlet, Setting { priority, revision: @setting(outlet).revision + 1 })
 }
 
-fn State.live(edit self, minutes: Length, conditions: Conditions) {
+fn State.live(edit self, minutes: Length, conditions: Conditions, is_wiped: Bool = false) {
   start = @clock() else (20 * 60)
-  expect @run(Stretch { start, end: start + minutes, conditions, is_wiped: false })
+  expect @run(Stretch { start, end: start + minutes, conditions, is_wiped })
 }
 
 // One box is fed whole stretches. The other is fed a minute at a time, and watched from outside.
@@ -61,6 +64,45 @@ test "the records are just the cutoffs and restarts that a watcher sees" (action
 }
 
 const idle = Conditions { sunshine: 0, demands: [0; 6] }
+
+data Spell { minutes: Length, is_sunny: Bool, is_wiped: Bool, tv: Watts }
+
+test "a cutoff is explained with the evidence that there was then, whatever happens later" (
+  spells: [Spell; 6],
+) {
+  // Fifty midnights leave the panel dusty, and four hours of sun show it.
+  var state = State {}, seen = List<(Minute, health.Health)>()
+  for _ in 0..50 {
+    _ = state.controller.step(23 * 60 + 59, idle, state.priorities())
+  }
+
+  state.live(240, Conditions { ..idle, sunshine: 1000 })
+
+  // The battery starts just above its floor, so that cutoffs are common.
+  state.live(240, Conditions { sunshine: 0, demands: [45 * watt, 0, 0, 0, 0, 0] })
+
+  for spell in spells {
+    conditions = Conditions {
+      sunshine: if spell.is_sunny { 1000 } else { 0 },
+      demands: [0, 0, 0, 0, spell.tv * watt, 0],
+    }
+
+    for elapsed in 0..spell.minutes {
+      minute = state.clock() else panic("it has been fed")
+      was_cut = state.controller.is_cut(:tv)
+      state.live(1, conditions, is_wiped: spell.is_wiped and elapsed == 0)
+      if state.controller.is_cut(:tv) and not was_cut {
+        seen.push((minute, health.examine(state.history, calendar.date_of(minute))))
+      }
+    }
+  }
+
+  for (minute, evidence) in seen {
+    entry = state.cutoffs.latest(:tv, minute, 1)[0]
+    expect queries.answer(state, :why(:tv, minute))
+      .ends_with(explain(:tv, entry, evidence, :normal).join("\n"))
+  }
+}
 
 // Returns the rule that an edit breaks, in a box that has had one order and has run across
 // midnight.
