@@ -50,7 +50,7 @@ Times are local, as in `2027-01-06T18:00`, and dates are as in `2027-01-06`. Pow
 |-|-|
 | `STATUS` | Shows the clock, the battery, the reserve, and each outlet's power, priority and revision |
 | `PRIORITY OUTLET LEVEL REVISION` | Sets a priority, from the next minute that's run. REVISION is the outlet's present one plus 1 |
-| `WHY OUTLET [TIME]` | Explains the latest cutoff up to that time, and any dust or wear that may be to blame. If there was none, the reply is `OK cause=none` |
+| `WHY OUTLET [TIME]` | Explains the latest cutoff up to that time, and any dust or wear that had shown by then. If there was none, the reply is `OK cause=none` |
 | `CUTOFFS OUTLET [TIME]` | Lists up to six cutoffs with their readings, newest first |
 | `HISTORY [DATE]` | Lists up to seven days, newest first |
 | `HEALTH [DATE]` | Calls the panel `good`, `dusty` or `unknown`, and the battery `good`, `worn` or `unknown`, with the evidence |
@@ -85,7 +85,7 @@ For any sunshine, usage and priorities:
 - An outlet gets all that it asks for unless it's cut, and none runs while a more important one is refused.
 - In every minute that an outlet is off, it has been switched off, or there's too little energy for it, or a more important one is being refused. One that's switched off or has too little doesn't run. Too little includes the 5% that a restart waits for, where it has to.
 - A cutoff is added to the record in just the minute that the outlet goes off, under that outlet and minute. Every figure of its reading is that minute's, and its cause agrees with them.
-- No request changes or removes the record of a cutoff. An outlet that's off has exactly one cutoff with no restart, and any other has none.
+- No request changes or removes the record of a cutoff, or the evidence that was saved with it. An outlet that's off has exactly one cutoff with no restart, and any other has none.
 
 **Requests**
 - A RUN that starts at the box's clock is accepted, and runs each of its minutes once, with its conditions and the saved priorities. A PRIORITY with the next revision is saved, and changes nothing else. Any other RUN or PRIORITY, whether repeated, late or early, leaves all of the saved data as it was.
@@ -105,6 +105,6 @@ The rest is only tested:
 - that a reserve that's whole at dusk lasts the usual lights until dawn, and what a new box assumes
 - what the panel gives, and how fast dust gathers and the battery ages
 - the time at which a cutoff's power came back
-- the histories, the evidence of dust and wear, and that WHY uses the evidence of the cutoff's day
+- the histories, the evidence of dust and wear, and that WHY uses the evidence that there was at the cutoff
 - that confirmed changes survive crashes and power failures, and that requests can arrive at the same time
 - reading the tokens at startup, and that other users of the machine can't read the data

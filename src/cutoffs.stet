@@ -3,6 +3,7 @@ import server/saved_state
 import server/store
 import ./calendar { Minute }
 import ./controller { Controller, Cutoff, Switching }
+import ./health { Health }
 import ./outlets { Outlet, per_outlet, PerOutlet }
 
 // An outlet's name, and the minute in which it was cut.
@@ -13,6 +14,9 @@ data Restart { at: Minute }
 pub type CutoffLog {
   cutoffs: store.Table<Key, Cutoff> = store.Table(),
   restarts: store.Table<Key, Restart> = store.Table(),
+
+  // The evidence of dust and wear in each minute that had a cutoff.
+  evidence: store.Table<Minute, Health> = store.Table(),
 }
 
 pub CutoffLog is store.Tables
@@ -90,6 +94,13 @@ pub fn CutoffLog.record(edit self, outlet: Outlet, minute: Minute, switching: Sw
   }
 }
 
+pub fn CutoffLog.record_evidence(edit self, minute: Minute, found: Health) {
+  @evidence.insert(minute, found)
+}
+
+// Returns none if the minute had no cutoff, or was run by a release that didn't save the evidence.
+pub fn CutoffLog.evidence_at(self, minute: Minute) -> Health? { @evidence.get(minute) }
+
 // Returns an outlet's cutoffs up to and including a minute, newest first.
 pub fn CutoffLog.latest(self, outlet: Outlet, through: Minute, limit: Size) -> List<Entry> {
   rows = @cutoffs.all().under(outlet.name).through((outlet.name, through)).reversed().limit(limit)
@@ -100,6 +111,7 @@ pub fn CutoffLog.latest(self, outlet: Outlet, through: Minute, limit: Size) -> L
 pub fn CutoffLog.is_unchanged_since(self, before: CutoffLog) -> Bool {
   @cutoffs.all_changes(before.cutoffs, (_, _, _) => false)
     and @restarts.all_changes(before.restarts, (_, _, _) => false)
+    and @evidence.all_changes(before.evidence, (_, _, _) => false)
 }
 
 pub fn guard_rules(
@@ -110,6 +122,7 @@ pub fn guard_rules(
 ) {
   only_added = after.cutoffs.all_old_rows(before.cutoffs, _ => false)
     and after.restarts.all_old_rows(before.restarts, _ => false)
+    and after.evidence.all_old_rows(before.evidence, _ => false)
   kept_records = tx.keeps_rule("the record of a cutoff is never changed or removed", only_added)
   proved require kept_records
 

@@ -7,6 +7,7 @@ fn is_allowed(make_edit: fn(edit CutoffLog, Cutoff)) -> Bool {
   step = box.step(10, Conditions { sunshine: 0, demands: [0, 0, 0, 0, 1, 0] }, [:off; 6])
   some(:cut(cutoff)) = step.switchings[Int(Outlet.tv)] else panic("the order cuts it")
   before.record(:tv, 10, :cut(cutoff))
+  before.record_evidence(10, Health { panel: none, battery: none })
 
   var after = copy before, tx = saved_state.fake_tx("", Moment.epoch())
   make_edit(edit after, cutoff)
@@ -28,4 +29,5 @@ test "a cutoff can't be changed or removed" {
   }))
 
   expect not is_allowed((log, _) => log.cutoffs.remove(("tv", 10)))
+  expect not is_allowed((log, _) => log.evidence.remove(10))
 }

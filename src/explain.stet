@@ -6,7 +6,7 @@ import ./health { Health }
 import ./outlets { Outlet, Priority }
 import ./units { format_energy, format_power }
 
-// `health` is as of the cutoff's day, and `priority_now` is today's.
+// `health` is as of the cutoff, and `priority_now` is today's.
 pub fn explain(outlet: Outlet, entry: Entry, health: Health, priority_now: Priority) -> List<Text> {
   reading = entry.cutoff.reading
   var lines: List<Text> = [

@@ -72,7 +72,10 @@ fn cutoff_line(entry: Entry) -> Text {
 
 fn why(state: State, outlet: Outlet, through: Minute) -> Text {
   [entry] = state.cutoffs.latest(outlet, through, 1)[..] else return "OK cause=none"
-  found = health.examine(state.history, calendar.date_of(entry.at))
+
+  // For a cutoff that was saved without its evidence, the nearest thing is that of its whole day.
+  found = state.cutoffs.evidence_at(entry.at)
+    else health.examine(state.history, calendar.date_of(entry.at))
   lines = explain(outlet, entry, found, state.setting(outlet).priority)
   "OK cause={entry.cutoff.cause.name}\n{lines.join("\n")}"
 }

@@ -5,6 +5,7 @@ import ./calendar { Minute }
 import ./controller { Conditions, Controller }
 import ./cutoffs { CutoffLog }
 import ./feed { Stretch }
+import ./health
 import ./history { History }
 import ./outlets { Outlet, per_outlet, PerOutlet, Priority, Setting }
 
@@ -152,4 +153,7 @@ fn State.run_minute(
   step = @controller.step(minute, conditions, priorities)
   @history.add_minute(minute, conditions, step)
   @cutoffs.record_minute(minute, step.switchings)
+  if step.switchings.any(switching => switching is some(:cut(_))) {
+    @cutoffs.record_evidence(minute, health.examine(@history, calendar.date_of(minute)))
+  }
 }

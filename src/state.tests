@@ -1,7 +1,6 @@
 import ./calendar { last_minute }
 import ./controller { Conditions }
 import ./explain { explain }
-import ./health
 import ./queries
 import ./units { watt }
 
@@ -102,6 +101,21 @@ test "a cutoff is explained with the evidence that there was then, whatever happ
     expect queries.answer(state, :why(:tv, minute))
       .ends_with(explain(:tv, entry, evidence, :normal).join("\n"))
   }
+}
+
+test "a cutoff that was saved without its evidence is explained with its day's" {
+  var state = State {}
+  for _ in 0..50 {
+    _ = state.controller.step(23 * 60 + 59, idle, state.priorities())
+  }
+
+  state.live(240, Conditions { ..idle, sunshine: 1000 })
+  state.live(240, Conditions { sunshine: 0, demands: [0, 0, 0, 0, 100 * watt, 0] })
+
+  entry = state.cutoffs.latest(:tv, last_minute, 1)[0]
+  state.cutoffs = CutoffLog()
+  state.cutoffs.record(:tv, entry.at, :cut(entry.cutoff))
+  expect queries.answer(state, :why(:tv, last_minute)).contains("dusty: it gave 80% ")
 }
 
 // Returns the rule that an edit breaks, in a box that has had one order and has run across
