@@ -105,6 +105,15 @@ test "the box won't start with a short token" {
   )
 }
 
+test "the box won't start with one token for both callers, or one that no request can carry" {
+  support = each(feed_token, "support 0123456789", "support-0123456789\n")
+  scenarios.run(main, autostart: false, settings: [], () => {
+    since = checkpoint()
+    start(["--listen", "127.0.0.1:8090", "SUPPORT_TOKEN={support}", "FEED_TOKEN={feed_token}"])
+    expect since.exit_codes() == [2]
+  })
+}
+
 test "an order can be repeated, and a late one doesn't undo a newer one" {
   with_server(() => {
     for _ in 0..2 {
