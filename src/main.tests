@@ -1,4 +1,5 @@
 // These tests run the real main on a simulated network, disk and clock.
+import codec
 import tasks
 import server/scenarios {
   checkpoint, power_loss, send_sigterm, set_disk_fault, start, udp_connect_to, write_bytes,
@@ -111,6 +112,44 @@ test "the box won't start with one token for both callers, or one that no reques
     since = checkpoint()
     start(["--listen", "127.0.0.1:8090", "SUPPORT_TOKEN={support}", "FEED_TOKEN={feed_token}"])
     expect since.exit_codes() == [2]
+  })
+}
+
+// Each has whether it's fit to be a token, if the other caller's is different.
+fn token_settings() -> List<(Text, Bool)> {
+  [
+    (support_token, true),
+    ("ñ,é:0123456789=#\"", true),
+    ("x".repeat(1000), true),
+    // The key library also takes this as what it encodes.
+    ("hex:{codec.hex(support_token)}", true),
+    ("", false),
+    (" {feed_token}", false),
+    ("feed\t0123456789abc", false),
+    ("{feed_token}\r", false),
+    ("y".repeat(1100), false),
+  ]
+}
+
+test "a box that starts lets each caller make its own requests, and none of the other's" {
+  (support, is_support_fit) = each(token_settings())
+  (feeds, is_feed_fit) = each(token_settings())
+  watts = ["lamp1", "lamp2", "phone", "radio", "tv", "fan"].map(outlet => "{outlet}=500.000")
+  longest_run = "123456789012 RUN 2027-01-06T18:00 0001 sun=1500 wiped {watts.join(" ")}\r\n"
+  scenarios.run(main, autostart: false, settings: [], () => {
+    since = checkpoint()
+    start(["--listen", "127.0.0.1:8090", "SUPPORT_TOKEN={support}", "FEED_TOKEN={feeds}"])
+    if since.exit_codes().is_empty() {
+      expect exchange("feed", "{feeds} {longest_run}").starts_with("123456789012 OK ")
+      expect exchange("agent", "{support} 1 STATUS").starts_with("1 OK ")
+      expect exchange("feed", "{feeds} 2 PRIORITY lamp1 off 1") == "2 ERR denied\n"
+      expect exchange("agent", "{support} 3 RUN 2027-01-06T18:01 1") == "3 ERR denied\n"
+    } else {
+      expect since.exit_codes() == [2]
+      is_shared = support == feeds
+        or [support, feeds].all(token => token == support_token or token.starts_with("hex:"))
+      expect is_shared or not is_support_fit or not is_feed_fit
+    }
   })
 }
 
