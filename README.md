@@ -22,7 +22,7 @@ The box answers:
     The battery had 68.3 Wh, the panel gave 0.0 W, and the outlet asked for 50.0 W.
     It's still off, and its priority is normal.
 
-Real tokens should be random, and must have at least 16 bytes and no spaces. Nothing is encrypted, so keep the box on a private network.
+Real tokens should be random. The box won't start unless they differ, and each has 16 to 1,000 bytes and no white space. Nothing is encrypted, so keep the box on a private network.
 
 ## How it rations
 The outlets are `lamp1` and `lamp2`, and the optional `phone`, `radio`, `tv` and `fan`. Each has a priority of `high`, `normal`, `low` or `off`, and any lamp that isn't `off` outranks every optional outlet. Each minute, an outlet runs only if that leaves all of these in the battery, or leaves it full:
@@ -94,7 +94,7 @@ For any sunshine, usage and priorities:
 
 ### Where the proofs stop
 - They begin at a request that has been parsed, and end at the saved data. Parsing, finding the rows for a query, and the wording and figures of replies are only tested. So is the hand-over of a request to `State.run` or `State.give_order`.
-- They take the store's tables and the comparison of tokens on trust, and say nothing of how long a reply takes.
+- They take the store's tables on trust, and say nothing of how long a reply takes.
 - They're about requests that finish, and don't rule out a panic. One that panics saves nothing.
 - The reserve is proved to match the past nights. A night that needs more can still lose a lamp.
 
@@ -107,4 +107,4 @@ The rest is only tested:
 - the time at which a cutoff's power came back
 - the histories, the evidence of dust and wear, and that WHY uses the evidence that there was at the cutoff
 - that confirmed changes survive crashes and power failures, and that requests can arrive at the same time
-- reading the tokens at startup, and that other users of the machine can't read the data
+- reading the tokens at startup and refusing unfit or equal ones, and that other users of the machine can't read the data

@@ -1,40 +1,48 @@
 // Tells who sent a request, from its token.
-import keys
-import settings
+import settings { Secret }
+import sha256
 
 // The support tools give orders and read. The feed reports sunshine and usage.
 pub type Caller = support | feed
 
+// Nothing slows down a caller who guesses, so a short token is refused.
 pub const min_token_size = 16
 
-pub type Tokens { support: keys.Key, feed: keys.Key }
+// This leaves room in a datagram for the longest request.
+const max_token_size = 1000
 
-// Nothing slows down a caller who guesses, so a short token is refused.
+pub type Tokens { support: Secret, feed: Secret }
+
 pub fn read_tokens() -> Tokens {
-  Tokens {
-    support: long_enough(Keys.get("SUPPORT_TOKEN"))
-      else fail settings.invalid("SUPPORT_TOKEN", "must have at least {min_token_size} bytes"),
-    feed: long_enough(Keys.get("FEED_TOKEN"))
-      else fail settings.invalid("FEED_TOKEN", "must have at least {min_token_size} bytes"),
+  support = usable(settings.secret("SUPPORT_TOKEN")) else fail unusable("SUPPORT_TOKEN")
+  feed = usable(settings.secret("FEED_TOKEN")) else fail unusable("FEED_TOKEN")
+  tokens = Tokens { support, feed }
+  if tokens.admits(:support, feed.expose()) {
+    fail settings.invalid("FEED_TOKEN", "must differ from SUPPORT_TOKEN")
   }
+
+  tokens
 }
 
-fn long_enough(token: keys.Key?) -> keys.Key? {
-  if keys.has_min_size(try token, min_token_size) { token } else { none }
+// A token has to be the first word of a request.
+fn usable(setting: Secret?) -> Secret? {
+  token = (try setting).expose()
+  is_one_word = not token.bytes.any(byte => byte.is_space())
+  if is_one_word and min_token_size <= token.size <= max_token_size { setting } else { none }
+}
+
+fn unusable(name: Literal) -> settings.Invalid {
+  settings.invalid(name, "must have {min_token_size} to {max_token_size} bytes and no white space")
 }
 
 pub fn Tokens.admits(self, caller: Caller, token: Str) -> Bool {
-  claim if succeeds {
-    last keys.equal(compared, given) returned matched
-      and identical(compared, if caller is :feed { @feed } else { @support })
-      and given == token.bytes
-      and result == (matched is not none)
-  }
+  claim if caller is :feed { result == (token.bytes == @feed.expose().bytes) }
+  claim if caller is :support { result == (token.bytes == @support.expose().bytes) }
 
-  key = match caller {
+  secret = match caller {
     :support => @support
     :feed => @feed
   }
 
-  keys.equal(key, token) is not none
+  sha256.constant_time_eq(secret.expose(), token)
 }

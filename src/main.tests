@@ -120,8 +120,8 @@ fn token_settings() -> List<(Text, Bool)> {
   [
     (support_token, true),
     ("ñ,é:0123456789=#\"", true),
+    ("z".repeat(16), true),
     ("x".repeat(1000), true),
-    // The key library also takes this as what it encodes.
     ("hex:{codec.hex(support_token)}", true),
     ("", false),
     (" {feed_token}", false),
@@ -146,9 +146,7 @@ test "a box that starts lets each caller make its own requests, and none of the 
       expect exchange("agent", "{support} 3 RUN 2027-01-06T18:01 1") == "3 ERR denied\n"
     } else {
       expect since.exit_codes() == [2]
-      is_shared = support == feeds
-        or [support, feeds].all(token => token == support_token or token.starts_with("hex:"))
-      expect is_shared or not is_support_fit or not is_feed_fit
+      expect support == feeds or not is_support_fit or not is_feed_fit
     }
   })
 }
