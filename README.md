@@ -89,6 +89,7 @@ For any sunshine, usage and priorities:
 
 **Requests**
 - A RUN that starts at the box's clock is accepted, and runs each of its minutes once, with its conditions and the saved priorities. A PRIORITY with the next revision is saved, and changes nothing else. Any other RUN or PRIORITY, whether repeated, late or early, leaves all of the saved data as it was.
+- A wipe cleans the panel, and changes nothing else in the box.
 - No request sets the clock back, skips a minute or a revision, or changes the box or its records without running the next minutes.
 - The saved data is read or changed only for a RUN whose token matched the feed's, or another command whose token matched the support tools'. What anyone else is told doesn't depend on it.
 

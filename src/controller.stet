@@ -56,7 +56,12 @@ pub fn Controller.new() -> Controller { Controller {} }
 
 pub fn Controller.is_cut(self, outlet: Outlet) -> Bool { @cut_under[Int(outlet)] is not none }
 
-pub fn Controller.wipe_panel(edit self) { @panel.wipe() }
+pub fn Controller.wipe_panel(edit self) {
+  // A wipe leaves the battery, the habits and the outlets as they were.
+  claim self == Controller { ..old self, panel: Panel() }
+
+  @panel.wipe()
+}
 
 // By day, the box saves for the whole of the coming night.
 fn first_hour_to_cover(minute: Minute) -> NightHour { calendar.night_hour(minute) else 0 }

@@ -164,6 +164,18 @@ test "an order can be repeated, and a late one doesn't undo a newer one" {
   })
 }
 
+test "an order sets the outlet and the priority that it names, and no other" {
+  outlet = each("lamp1", "lamp2", "phone", "radio", "tv", "fan")
+  with_server(() => {
+    for index, priority in ["off", "low", "normal", "high"] {
+      setting = "priority={priority} revision={index + 1}"
+      expect ask("PRIORITY {outlet} {priority} {index + 1}") == "OK {setting}"
+      status = ask("STATUS")
+      expect status.contains("\n{outlet} power=on {setting} ") and status.count("revision=0") == 5
+    }
+  })
+}
+
 test "when two agents give an order at once, one is told that it's stale" {
   with_server(() => {
     replies = simulate(only: [], () => {
