@@ -37,7 +37,7 @@ pub fn examine(history: History, through: time.Date) -> Health {
   Health { panel: panel_evidence(days), battery: battery_evidence(days) }
 }
 
-// This goes back no further than it has to, so that a wipe shows at once.
+// This goes back no further than it has to, so that a wipe shows after a day's sun.
 fn panel_evidence(newest_first: [(time.Date, Day)]) -> PanelEvidence? {
   var gave: Energy = 0, expected: Energy = 0
   for (date, day) in newest_first {
