@@ -50,6 +50,15 @@ def everything():
     return {query: ask(query) for query in queries}
 
 
+# A request is UTF-8, so none could carry this token. A simulated box can't be given it.
+refused = subprocess.run(
+    [os.environ["PROGRAM"], "--listen", f"127.0.0.1:{PORT}"],
+    env={**os.environb, b"SUPPORT_TOKEN": b"\xff" * 20, b"FEED_TOKEN": FEED.encode()},
+    capture_output=True,
+    timeout=20,
+)
+assert refused.returncode == 2 and b"SUPPORT_TOKEN" in refused.stderr, refused
+
 box = start()
 try:
     # The panel is never wiped. As the battery wears, the television goes off, but never a lamp.
