@@ -215,6 +215,8 @@ pub fn Controller.step(
   claim @habits.has_learned(old @habits, minute, conditions.demands)
 
   situation = @situation(minute, conditions, priorities)
+
+  // These steps, and the one about a waiting outlet, prove that an outlet is off for a reason.
   prove situation.is_dusk == (minute % (24 * 60) == 18 * 60)
   prove every outlet: Outlet {
     situation.reading(outlet).load == load_with(outlet, conditions.demands, priorities)
