@@ -22,7 +22,7 @@ The box answers:
     The battery had 68.3 Wh, the panel gave 0.0 W, and the outlet asked for 50.0 W.
     It's still off, and its priority is normal.
 
-Real tokens should be random. The box won't start unless they differ, and each has 16 to 1,000 bytes and no white space. Nothing is encrypted, so keep the box on a private network.
+Real tokens should be random. The box won't start unless they differ, and each has 16 to 1,000 bytes of UTF-8 and no white space. Nothing is encrypted, so keep the box on a private network.
 
 ## How it rations
 The outlets are `lamp1` and `lamp2`, and the optional `phone`, `radio`, `tv` and `fan`. Each has a priority of `high`, `normal`, `low` or `off`, and any lamp that isn't `off` outranks every optional outlet. Each minute, an outlet runs only if that leaves all of these in the battery, or leaves it full:

@@ -24,15 +24,19 @@ pub fn read_tokens() -> Tokens {
   tokens
 }
 
-// A token has to be the first word of a request.
+// A token has to be the first word of a request, which is in UTF-8.
 fn usable(setting: Secret?) -> Secret? {
-  token = (try setting).expose()
+  bytes = (try setting).expose().exact_bytes()
+  token = try bytes.utf8()
   is_one_word = not token.bytes.any(byte => byte.is_space())
   if is_one_word and min_token_size <= token.size <= max_token_size { setting } else { none }
 }
 
 fn unusable(name: Literal) -> settings.Invalid {
-  settings.invalid(name, "must have {min_token_size} to {max_token_size} bytes and no white space")
+  settings.invalid(
+    name,
+    "must have {min_token_size} to {max_token_size} bytes of UTF-8 and no white space",
+  )
 }
 
 pub fn Tokens.admits(self, caller: Caller, token: Str) -> Bool {
