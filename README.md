@@ -83,7 +83,7 @@ For any sunshine, usage and priorities:
 
 **Cutoffs**
 - An outlet gets all that it asks for unless it's cut, and none runs while a more important one is refused.
-- In every minute that an outlet is off, it has been switched off, or there's too little energy for it, or a more important one is being refused. One that's switched off or has too little doesn't run. Too little includes the 5% that a restart waits for, where it has to.
+- In every minute that an outlet is off, it has been switched off, or there's too little energy for it, or a more important one is being refused. One that's switched off or has too little doesn't run. Too little includes the 5% that a restart waits for, unless the outlet has a new priority or is a lamp at 18:00.
 - A cutoff is added to the record in just the minute that the outlet goes off, under that outlet and minute. Every figure of its reading is that minute's, and its cause agrees with them.
 - No request changes or removes the record of a cutoff, or the evidence that was saved with it. An outlet that's off has exactly one cutoff with no restart, and any other has none.
 
