@@ -1,27 +1,31 @@
 # Notes
 
 ## Open questions
-- **May an order let the television use the lighting reserve?** The spec says that optional outlets are cut before it's touched, and names no exception. So no order can, and none can make an appliance count as a lamp.
-- **Where do sunshine, usage and time come from?** The spec says only that they're given. Here a caller feeds them in, and the box's clock moves only as far as it has been fed.
-- **Who may call?** The spec doesn't say. Here the support tools have one token and the feed has another. They travel in the clear, so the box belongs on a private network.
-- **Should the feed be able to correct the clock?** It can't now. If the first RUN had the wrong date, the only cure is an empty data folder, and a gap in the feed has to be filled with RUNs. A correction would have to say what becomes of the saved cutoffs' times.
-- **Should old records expire?** Cutoffs and days are kept for good, so memory and the time to start grow with them. A household has a few cutoffs a day, but an overloaded outlet can have hundreds.
-- **Should a small load be cut along with a big one of its rank?** An outlet is judged together with the demand of the others of its rank, even those that are off. So a radio goes off with the television, though it could have run for longer, and WHY gives only the radio's own demand. The alternative is to cut the biggest first.
+- **Is rule 7 meant by the hour?** The box remembers each hour's total, and the present hour counts by its minutes left. If an hour's sun always came in its first ten minutes, the box still counts on some of it at twenty past. Here "the time left" takes each hour's sun as evenly spread.
 
 ## Rules that must always hold
 1. Nothing but a lamp uses the energy that's kept for my lights.
-2. No order from the supplier can drain my battery below its protective floor.
+2. Neither an order from the supplier nor sun that hasn't come can take my battery below its protective floor.
 3. Every cutoff is recorded once, with its time and the reading that caused it, and the record never changes.
 4. My outlets aren't cut without a reason, and never while a less important one runs.
 5. A request that arrives twice, or late, doesn't count twice or undo a newer one.
 6. What the box has confirmed survives a crash, and only the supplier can read or change it.
+7. The box never counts on more than three quarters of the least that the remembered days gave in the time left, or on any sun at night.
+8. No order changes the sun that's counted on or the lighting reserve, not even one that switches a lamp off.
+9. If an optional outlet last ran in a minute between 08:00 and 18:00, the sun counted on then arrives, and no lamp is used meanwhile, my night begins with its reserve whole or the battery full.
 
 ## Other rules
 - A new box has a full battery and a clean panel. The phone is `high`, the fan `low` and the rest `normal`.
-- The night is from 18:00 to 06:00. By day, the box keeps enough for the whole of the coming night.
+- The night is from 18:00 to 06:00, and the morning from 06:00 to 08:00. The box keeps enough for the rest of the night and the morning after it. By day that's the whole of the coming night and morning, less the sun that it counts on.
+- What's left of this morning's lights is kept whatever sun is counted on. Nothing is kept for a lamp that's used between 08:00 and 18:00.
+- At 18:00 the day's sun replaces the oldest of seven, even if there was none. At 08:00 the morning does, even if no lamp was asked for. So after one sunless day, the box counts on no sun for a week.
+- A new box, or one with an earlier release's data, starts with seven sunless days and seven lampless mornings. It learns from its next minute, so part of a day or a morning counts as a whole one.
+- Each fraction is rounded down to a milliwatt-minute. Replies show the nearest tenth, so a very small `counted` is shown as 0.0.
 - Until it has learned otherwise, a box assumes that each lamp takes 3 W from 18:00 to 23:00 and from 05:00 to 06:00.
 - The box learns from what was asked for, even of an outlet that was off. A night on which no lamp was asked for is ignored.
-- No order shrinks the lighting reserve, not even one that switches a lamp off.
+- The clock moves only as far as it's fed, and can't be corrected. A gap in the feed has to be filled with RUNs.
+- Cutoffs and days never expire.
+- Outlets of one rank are judged together, by what they all ask for, even those that are off. So a radio goes off with the television.
 - An outlet is cut only when something asks it for power, even if it's `off`. It stays cut if that's then unplugged.
 - A cutoff keeps its first cause until the power comes back, even if the reason changes meanwhile.
 - An outlet whose priority has changed since it was cut doesn't wait for the spare 5%.
