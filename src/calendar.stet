@@ -31,6 +31,21 @@ pub fn ends_night(minute: Minute) -> Bool {
   night_hour(minute) == night_hours - 1 and minute % 60 == 59
 }
 
+// Lamps are still used in the first hours after dawn.
+const dawn_hour = 6
+pub const morning_hours = 2
+
+// The hours since dawn.
+pub type MorningHour = Int where 0 <= it < morning_hours
+
+// Returns none before 06:00, and from 08:00.
+pub fn morning_hour(minute: Minute) -> MorningHour? { MorningHour.of(minute / 60 % 24 - dawn_hour) }
+
+// Whether this is 07:59.
+pub fn ends_morning(minute: Minute) -> Bool {
+  minute % minutes_per_day == (dawn_hour + morning_hours) * 60 - 1
+}
+
 pub fn ends_day(minute: Minute) -> Bool { minute % minutes_per_day == minutes_per_day - 1 }
 
 pub fn date_of(minute: Minute) -> time.Date { time.Date.from_day_number(minute / minutes_per_day) }

@@ -3,7 +3,9 @@ import server/store
 import ./battery { Battery, Gauge }
 import ./calendar { Minute, NightHour }
 import ./habits { Habits }
+import ./mornings { Mornings }
 import ./outlets { Outlet, outlet_count, outranks, per_outlet, PerOutlet, Priority, rank }
+import ./outlook { Outlook }
 import ./panel { Panel }
 import ./rationing { Cause, Reading, Situation, Socket }
 import ./units { Demand, Energy, Sunshine }
@@ -48,6 +50,7 @@ pub type Controller {
   habits: Habits = Habits(),
   cut_under: PerOutlet<Priority?> = [none; outlet_count],
   discharged_today: Energy = 0,
+  mornings: Mornings = Mornings(),
 }
 
 pub Controller is store.Row
@@ -66,17 +69,26 @@ pub fn Controller.wipe_panel(edit self) {
 // By day, the box saves for the whole of the coming night.
 fn first_hour_to_cover(minute: Minute) -> NightHour { calendar.night_hour(minute) else 0 }
 
-// This takes no priorities, so no order can shrink it, not even one that switches a lamp off.
-pub fn Controller.lighting_reserve(self, minute: Minute) -> Energy {
-  // **The reserve's size** is what both lamps usually need in the dark that's still to come.
+// This takes no priorities, so no order can change it, not even one that switches a lamp off.
+pub fn Controller.outlook(self, minute: Minute) -> Outlook {
+  // `night` is what both lamps usually need in the dark that's still to come.
   claim @habits.is_usual_need(
-    result,
+    result.night,
     per_outlet(outlet => outlet is :lamp1 | :lamp2),
     dark_hours_gone(minute),
   )
 
-  @habits.need(habits.lamps, first_hour_to_cover(minute))
+  claim @mornings.is_usual_whole(result.morning)
+  claim @mornings.is_usual_rest(result.this_morning, minute)
+
+  Outlook {
+    night: @habits.need(habits.lamps, first_hour_to_cover(minute)),
+    morning: @mornings.whole_need(),
+    this_morning: @mornings.need_left(minute),
+  }
 }
+
+pub fn Controller.lighting_reserve(self, minute: Minute) -> Energy { @outlook(minute).reserve() }
 
 // From 06:00 until 19:00, all twelve hours of the night are still to be covered.
 spec fn dark_hours_gone(minute: Minute) -> NightHour {
@@ -213,6 +225,7 @@ pub fn Controller.step(
 
   // The box learns from what was asked for, whatever the priorities are and whatever is cut.
   claim @habits.has_learned(old @habits, minute, conditions.demands)
+  claim @mornings.has_learned(old @mornings, minute, conditions.demands)
 
   situation = @situation(minute, conditions, priorities)
 
@@ -244,6 +257,7 @@ pub fn Controller.step(
   }
 
   @habits.observe(minute, conditions.demands)
+  @mornings.observe(minute, conditions.demands)
   if calendar.ends_day(minute) {
     @battery.age_for_a_day(replace(edit @discharged_today, 0))
     @panel.gather_dust_for_a_day()

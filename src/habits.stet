@@ -118,11 +118,16 @@ pub fn Habits.need(self, counted: PerOutlet<Bool>, from: NightHour) -> Energy {
 
   var needs: [Energy; nights_remembered] = [0; nights_remembered]
   for index, night in @nights { needs[index] = night.need(counted, from, @tonight) }
-  usual = second_highest(needs)
   prove every index in 0..nights_remembered {
     needs[index] == still_to_come(@nights[index], counted, from, @tonight)
   }
 
+  usual_need(needs)
+}
+
+// The second highest of a week's needs, plus a tenth.
+pub fn usual_need(needs: [Energy; nights_remembered]) -> Energy {
+  usual = second_highest(needs)
   usual + usual / 10
 }
 

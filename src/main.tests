@@ -240,9 +240,10 @@ test "the status shows what's kept at that hour, and the floor of a battery that
     _ = feed("2027-01-31T00:00 120 sun=1000")
     _ = ask("PRIORITY lamp1 high 1")
 
-    // Four hours of the night are left, and each need has a tenth to spare.
+    // Four hours of the night are left, and the reserve also has the morning's two. Each need has a
+    // tenth to spare.
     expect ask("STATUS") == """
-      OK clock=2027-01-31T02:00 charge=239.3 capacity=239.3 floor=47.9 reserve=13.2
+      OK clock=2027-01-31T02:00 charge=239.3 capacity=239.3 floor=47.9 reserve=19.8
       lamp1 power=on priority=high revision=1 held=0.0
       lamp2 power=on priority=normal revision=0 held=8.8
       phone power=on priority=high revision=0 held=0.0
@@ -549,5 +550,18 @@ test "an explanation still blames the dust after the panel is wiped that day" {
     power_loss()
     start([])
     expect ask("WHY tv").ends_with(blame)
+  })
+}
+
+test "a television that's on all night leaves the morning's lamp its share" {
+  with_server(() => {
+    for day in 1..=7 {
+      _ = feed("2027-01-0{day}T08:00 600 sun=800")
+      _ = feed("2027-01-0{day}T18:00 840 lamp1=3 tv=50")
+    }
+
+    // The lamp was cut only while the box was learning.
+    expect ask("WHY tv").contains(" was cut at 2027-01-07T")
+    expect ask("CUTOFFS lamp1") == ask("CUTOFFS lamp1 2027-01-03T08:00")
   })
 }
