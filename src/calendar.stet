@@ -31,11 +31,20 @@ pub fn ends_night(minute: Minute) -> Bool {
   night_hour(minute) == night_hours - 1 and minute % 60 == 59
 }
 
-// Lamps are still used in the first hours after dawn.
 const dawn_hour = 6
-pub const morning_hours = 2
+pub const day_hours = dusk_hour - dawn_hour
 
 // The hours since dawn.
+pub type DayHour = Int where 0 <= it < day_hours
+
+// Returns none at night.
+pub fn day_hour(minute: Minute) -> DayHour? { DayHour.of(minute / 60 % 24 - dawn_hour) }
+
+// Whether this is 17:59.
+pub fn ends_daylight(minute: Minute) -> Bool { minute % minutes_per_day == dusk_hour * 60 - 1 }
+
+// Lamps are still used in the first hours after dawn.
+pub const morning_hours = 2
 pub type MorningHour = Int where 0 <= it < morning_hours
 
 // Returns none before 06:00, and from 08:00.

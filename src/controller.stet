@@ -8,6 +8,7 @@ import ./outlets { Outlet, outlet_count, outranks, per_outlet, PerOutlet, Priori
 import ./outlook { Outlook }
 import ./panel { Panel }
 import ./rationing { Cause, Reading, Situation, Socket }
+import ./sun { Sun }
 import ./units { Demand, Energy, Sunshine }
 
 pub data Conditions { sunshine: Sunshine, demands: PerOutlet<Demand> }
@@ -51,6 +52,7 @@ pub type Controller {
   cut_under: PerOutlet<Priority?> = [none; outlet_count],
   discharged_today: Energy = 0,
   mornings: Mornings = Mornings(),
+  sun: Sun = Sun(),
 }
 
 pub Controller is store.Row
@@ -80,11 +82,13 @@ pub fn Controller.outlook(self, minute: Minute) -> Outlook {
 
   claim @mornings.is_usual_whole(result.morning)
   claim @mornings.is_usual_rest(result.this_morning, minute)
+  claim @sun.is_counted(result.counted, minute)
 
   Outlook {
     night: @habits.need(habits.lamps, first_hour_to_cover(minute)),
     morning: @mornings.whole_need(),
     this_morning: @mornings.need_left(minute),
+    counted: @sun.counted(minute),
   }
 }
 
@@ -98,6 +102,16 @@ spec fn dark_hours_gone(minute: Minute) -> NightHour {
 
 // What's kept from an outlet for those of its own kind that have a higher priority.
 pub fn Controller.held_from(
+  self,
+  outlet: Outlet,
+  minute: Minute,
+  priorities: PerOutlet<Priority>,
+) -> Energy {
+  @outlook(minute).held(outlet, @need_ahead_of(outlet, minute, priorities))
+}
+
+// What those outlets usually need in the dark that's still to come.
+fn Controller.need_ahead_of(
   self,
   outlet: Outlet,
   minute: Minute,
@@ -227,6 +241,9 @@ pub fn Controller.step(
   claim @habits.has_learned(old @habits, minute, conditions.demands)
   claim @mornings.has_learned(old @mornings, minute, conditions.demands)
 
+  // It learns from all that the panel gave, even what was spilled.
+  claim @sun.has_learned(old @sun, minute, result.solar)
+
   situation = @situation(minute, conditions, priorities)
 
   // These steps, and the one about a waiting outlet, prove that an outlet is off for a reason.
@@ -258,6 +275,7 @@ pub fn Controller.step(
 
   @habits.observe(minute, conditions.demands)
   @mornings.observe(minute, conditions.demands)
+  @sun.observe(minute, situation.solar)
   if calendar.ends_day(minute) {
     @battery.age_for_a_day(replace(edit @discharged_today, 0))
     @panel.gather_dust_for_a_day()
@@ -355,14 +373,15 @@ fn Controller.situation(
   conditions: Conditions,
   priorities: PerOutlet<Priority>,
 ) -> Situation {
+  outlook = @outlook(minute)
   Situation {
     battery: @battery,
     solar: @panel.output(conditions.sunshine),
-    lighting_reserve: @lighting_reserve(minute),
+    lighting_reserve: outlook.reserve(),
     sockets: per_outlet(outlet => Socket {
       priority: priorities[Int(outlet)],
       demand: conditions.demands[Int(outlet)],
-      held: @held_from(outlet, minute, priorities),
+      held: outlook.held(outlet, @need_ahead_of(outlet, minute, priorities)),
       cut_under: @cut_under[Int(outlet)],
     }),
     is_dusk: calendar.begins_night(minute),

@@ -177,3 +177,55 @@ test "one lamp goes off early enough for a lamp of a higher priority to last unt
   expect controller.held_from(second, dusk, priorities) == 66 * watt_hour
   expect controller.live(uses, priorities: priorities) == [(second, "22:15", :priority)]
 }
+
+// This is the harm that counting on the sun could do. In the week before, the lamps asked for
+// `lamps` from dusk and from dawn. Today the optional outlets take all that they may, and then
+// nothing is used.
+type Daytime = Int where 8 * 60 <= it < dusk
+type DullSun = Int where 0 <= it <= 15
+
+test "if just the sun that was counted on arrives, the night begins with its reserve" (
+  lamps: [(LampWatts, Hours); 2],
+  usual_sun: [DullSun; 12],
+  others: [Watts; 4],
+  last_use: Daytime,
+) {
+  var controller = Controller()
+  lights = evening([(:lamp1, lamps[0].0, lamps[0].1), (:lamp2, lamps[1].0, lamps[1].1)])
+  for _ in 0..7 {
+    for elapsed in 0..12 * 60 {
+      controller.habits.observe(dusk + elapsed, demands_of(lights, elapsed))
+      controller.mornings.observe(6 * 60 + elapsed, demands_of(lights, elapsed))
+      controller.sun.observe(6 * 60 + elapsed, usual_sun[elapsed / 60] * watt)
+    }
+  }
+
+  // The battery starts with just the night's reserve, so whatever is used is owed by the sun.
+  reserve = controller.lighting_reserve(dusk)
+  spare = controller.battery.charge - controller.battery.floor() - reserve
+  controller.battery.run(solar: 0, load: spare)
+
+  var owed = 0
+  for minute in 8 * 60..dusk {
+    conditions = if minute <= last_use {
+      demands = per_outlet<Demand>(outlet => if outlet.is_lamp {
+        0
+      } else {
+        others[Int(outlet) - 2] * watt
+      })
+
+      Conditions { sunshine: 0, demands }
+    } else {
+      Conditions { sunshine: owed.ceil_div(50).clamp(0, 1500), demands: [0; outlet_count] }
+    }
+
+    counted = controller.outlook(minute).counted
+    step = controller.step(minute, conditions, first_priorities)
+    owed = if step.delivered.sum() > 0 { counted } else { owed - step.solar }
+  }
+
+  // If the day ended before all of that sun could come, the night is short by no more than the
+  // rest.
+  expect controller.lighting_reserve(dusk) == reserve
+  expect controller.battery.charge + max(owed, 0) >= controller.battery.floor() + reserve
+}

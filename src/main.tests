@@ -565,3 +565,35 @@ test "a television that's on all night leaves the morning's lamp its share" {
     expect ask("CUTOFFS lamp1") == ask("CUTOFFS lamp1 2027-01-03T08:00")
   })
 }
+
+// Feeds the next stretch. A new box starts at 2027-01-06T06:00.
+fn live(minutes: Int, fields: Str = "") {
+  clock = ask("STATUS").words().list()[1].trim_prefix("clock=").replace("unset", "2027-01-06T06:00")
+  expect feed("{clock} {minutes} {fields}").starts_with("OK ")
+}
+
+// Each day is from 06:00 to 06:00, and has 120 Wh of sun between 09:00 and 15:00.
+fn live_usual_days(days: Int, also_in_evening: Str = "") {
+  for _ in 0..days {
+    live(60, "lamp1=3")
+    live(120)
+    live(360, "sun=400 wiped")
+    live(180)
+    live(240, "lamp1=5 phone=5 {also_in_evening}")
+    live(480)
+  }
+}
+
+test "the morning radio plays on a low battery, since the sun is counted on" {
+  with_server(() => {
+    live_usual_days(6)
+    live_usual_days(1, also_in_evening: "tv=33")
+    status = ask("STATUS")
+    expect status.contains(" charge=67.8 capacity=239.7 floor=47.9 reserve=3.3\n")
+    expect status.count(" held=0.0") == 6
+
+    live(60, "lamp1=3 radio=4")
+    live(60, "radio=4")
+    expect ask("CUTOFFS radio") == "OK count=0"
+  })
+}
