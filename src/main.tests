@@ -74,6 +74,7 @@ test "no command works with the other caller's token, or with one that's nearly 
       "RUN 2027-01-06T22:00 60",
       "PRIORITY tv off 1",
       "STATUS",
+      "OUTLOOK",
       "WHY tv",
       "CUTOFFS tv",
       "HISTORY",
@@ -596,4 +597,73 @@ test "the morning radio plays on a low battery, since the sun is counted on" {
     live(60, "radio=4")
     expect ask("CUTOFFS radio") == "OK count=0"
   })
+}
+
+test "the outlook shows what the box has learned, and that survives a crash" {
+  with_server(() => {
+    for (days, figures) in [
+      (0, "night=39.6 morning=0.0 this_morning=0.0 counted=0.0 reserve=39.6"),
+      (1, "night=39.6 morning=0.0 this_morning=0.0 counted=0.0 reserve=39.6"),
+      (1, "night=39.6 morning=3.3 this_morning=3.3 counted=0.0 reserve=46.2"),
+      (4, "night=22.0 morning=3.3 this_morning=3.3 counted=0.0 reserve=28.6"),
+      (1, "night=22.0 morning=3.3 this_morning=3.3 counted=90.0 reserve=3.3"),
+    ] {
+      live_usual_days(days)
+      expect ask("OUTLOOK") == "OK {figures}"
+    }
+
+    power_loss()
+    start([])
+    expect ask("OUTLOOK") == "OK night=22.0 morning=3.3 this_morning=3.3 counted=90.0 reserve=3.3"
+  })
+}
+
+test "the morning's share of the reserve is used up, even across a crash" {
+  with_server(() => {
+    live_usual_days(7)
+    live(20, "lamp1=3")
+    power_loss()
+    start([])
+    expect ask("OUTLOOK") == "OK night=22.0 morning=3.3 this_morning=2.2 counted=90.0 reserve=2.2"
+    live(40, "lamp1=3")
+    expect ask("OUTLOOK") == "OK night=22.0 morning=3.3 this_morning=0.0 counted=90.0 reserve=0.0"
+  })
+}
+
+test "when the sun doesn't come, the box keeps more as dusk nears, and counts on none tomorrow" {
+  with_server(() => {
+    live_usual_days(7)
+    live(60, "lamp1=3")
+    for (minutes, time, figures, held) in [
+      (359, "12:59", " counted=30.0 reserve=0.0", " held=17.3"),
+      (60, "13:59", " counted=15.0 reserve=10.3", " held=22.0"),
+    ] {
+      live(minutes)
+      expect ask("OUTLOOK").ends_with(figures)
+      status = ask("STATUS")
+      expect status.starts_with("OK clock=2027-01-13T{time} ")
+      expect status.lines().filter(line => line.ends_with(held)).map(line => line.cut(' ').0)
+        == ["radio", "tv", "fan"]
+    }
+
+    live(241)
+    expect ask("OUTLOOK") == "OK night=22.0 morning=3.3 this_morning=0.0 counted=0.0 reserve=25.3"
+    live(720)
+    expect ask("OUTLOOK") == "OK night=22.0 morning=3.3 this_morning=3.3 counted=0.0 reserve=28.6"
+  })
+}
+
+test "a week with every outlet switched off teaches the box the same" {
+  with_server(() => {
+    for outlet in ["lamp1", "lamp2", "phone", "radio", "tv", "fan"] {
+      expect ask("PRIORITY {outlet} off 1").starts_with("OK ")
+    }
+
+    live_usual_days(7)
+    expect ask("OUTLOOK") == "OK night=22.0 morning=3.3 this_morning=3.3 counted=90.0 reserve=3.3"
+  })
+}
+
+test "OUTLOOK takes no arguments" {
+  with_server(() => { expect ask("OUTLOOK tv") == "ERR syntax" })
 }

@@ -19,6 +19,7 @@ pub type Request = run(Stretch) | set_priority(Outlet, Setting) | query(Query)
 
 pub type Query =
   | status
+  | outlook
   | cutoffs(Outlet, through: Minute)
   | why(Outlet, through: Minute)
   | history(through: time.Date)
@@ -46,6 +47,7 @@ pub fn parse(words: [Str]) -> Request? {
   match words {
     ["RUN", start, minutes, ..] => :run(try parse_stretch(start, minutes, words[3..]))
     ["STATUS"] => :query(:status)
+    ["OUTLOOK"] => :query(:outlook)
     ["HISTORY", ..] => :query(:history(try parse_last_date(words[1..])))
     ["HEALTH", ..] => :query(:health(try parse_last_date(words[1..])))
     ["WHY", outlet, ..] =>

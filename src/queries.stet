@@ -17,6 +17,7 @@ const days_per_page = 7
 pub fn answer(state: State, query: Query) -> Text {
   match query {
     :status => status(state)
+    :outlook => outlook_report(state)
     :cutoffs(outlet, through) => cutoff_page(state, outlet, through)
     :why(outlet, through) => why(state, outlet, through)
     :history(through) => history_page(state, through)
@@ -28,12 +29,13 @@ pub fn clock_field(state: State) -> Text {
   "clock={state.clock().map(minute => calendar.format(minute)) else "unset"}"
 }
 
+// Until the clock is set, replies show what the box would keep at noon.
+fn minute_shown(state: State) -> Minute { state.clock() else (12 * 60) }
+
 fn status(state: State) -> Text {
   controller = state.controller
   battery = controller.battery
-
-  // Until the clock is set, this shows what the box would keep at noon.
-  minute = state.clock() else (12 * 60)
+  minute = minute_shown(state)
   var reply = "OK {clock_field(state)} charge={format_energy(battery.charge)}"
     + " capacity={format_energy(battery.capacity)} floor={format_energy(battery.floor())}"
     + " reserve={format_energy(controller.lighting_reserve(minute))}"
@@ -47,6 +49,13 @@ fn status(state: State) -> Text {
   }
 
   reply
+}
+
+fn outlook_report(state: State) -> Text {
+  outlook = state.controller.outlook(minute_shown(state))
+  "OK night={format_energy(outlook.night)} morning={format_energy(outlook.morning)}"
+    + " this_morning={format_energy(outlook.this_morning)} counted={format_energy(outlook.counted)}"
+    + " reserve={format_energy(outlook.reserve())}"
 }
 
 fn cutoff_page(state: State, outlet: Outlet, through: Minute) -> Text {
