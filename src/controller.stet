@@ -180,6 +180,7 @@ pub fn Controller.step(
         and cutoff.reading.floor == (old @battery.capacity + 4) / 5
         and cutoff.reading.reserve == (old self).reserve_from(outlet, minute)
         and cutoff.reading.held == (old self).held_from(outlet, minute, priorities)
+        and cutoff.reading.counted == (old self).outlook(minute).counted
     }
   }
 
@@ -385,5 +386,6 @@ fn Controller.situation(
       cut_under: @cut_under[Int(outlet)],
     }),
     is_dusk: calendar.begins_night(minute),
+    counted: outlook.counted,
   }
 }

@@ -667,3 +667,44 @@ test "a week with every outlet switched off teaches the box the same" {
 test "OUTLOOK takes no arguments" {
   with_server(() => { expect ask("OUTLOOK tv") == "ERR syntax" })
 }
+
+test "the morning's lamp is kept, and the radio's cutoff has the sun that was counted on" {
+  with_server(() => {
+    live_usual_days(7)
+    live(60, "lamp1=3 radio=4 tv=200")
+    expect ask("CUTOFFS lamp1") == "OK count=0"
+    expect ask("CUTOFFS radio") == """
+      OK count=1
+      2027-01-13T06:43 cause=reserve back=no priority=normal demand=4.0 load=207.0 solar=0.0 charge=51.4 capacity=239.7 floor=47.9 reserve=0.9 held=0.0 counted=90.0
+      """
+  })
+}
+
+test "a page has as many cutoffs as fit in the datagram, beside its tag and any `next=`" {
+  with_server(() => {
+    for _ in 0..7 { live(1440, "sun=400 wiped lamp1=15") }
+    live(240, "sun=1500")
+    live(20, "sun=300 phone=500")
+
+    // The phone now waits to restart, and the radio is cut behind it until it has a new priority.
+    for cutoffs in 1..=7 {
+      live(1, "sun=400 phone=1 radio=10")
+      _ = ask("PRIORITY radio low {2 * cutoffs - 1}")
+      live(1, "sun=400")
+      _ = ask("PRIORITY radio normal {2 * cutoffs}")
+      if cutoffs == 6 {
+        expect exchange("agent", "{support_token} 123456789012 CUTOFFS radio")
+          .starts_with("123456789012 OK count=6\n")
+      }
+    }
+
+    full = exchange("agent", "{support_token} 12 CUTOFFS radio")
+    expect full.starts_with("12 OK count=6 next=2027-01-13T10:20\n") and full.size == 1200
+
+    lines = exchange("agent", "{support_token} 123 CUTOFFS radio").lines().map(line => Text(line))
+    expect lines[0] == "123 OK count=5 next=2027-01-13T10:22" and lines.size == 6
+    expect lines[5].starts_with("2027-01-13T10:24 cause=outranked ")
+    expect lines[5].ends_with(" waiting=phone counted=113.8")
+    expect ask("CUTOFFS radio 2027-01-13T10:22").starts_with("OK count=2\n2027-01-13T10:22 ")
+  })
+}

@@ -14,11 +14,12 @@ import ./units { format_energy, format_power }
 const cutoffs_per_page = 6
 const days_per_page = 7
 
-pub fn answer(state: State, query: Query) -> Text {
+// `room` is how many bytes of the datagram the reply may take.
+pub fn answer(state: State, query: Query, room: Int) -> Text {
   match query {
     :status => status(state)
     :outlook => outlook_report(state)
-    :cutoffs(outlet, through) => cutoff_page(state, outlet, through)
+    :cutoffs(outlet, through) => cutoff_page(state, outlet, through, room)
     :why(outlet, through) => why(state, outlet, through)
     :history(through) => history_page(state, through)
     :health(through) => health_report(state, through)
@@ -58,11 +59,21 @@ fn outlook_report(state: State) -> Text {
     + " reserve={format_energy(outlook.reserve())}"
 }
 
-fn cutoff_page(state: State, outlet: Outlet, through: Minute) -> Text {
+fn cutoff_page(state: State, outlet: Outlet, through: Minute, room: Int) -> Text {
   entries = state.cutoffs.latest(outlet, through, cutoffs_per_page + 1)
-  page = entries.first_items(cutoffs_per_page)
+  for count in reverse 1..=cutoffs_per_page {
+    reply = cutoff_list(entries, count)
+    if reply.size <= room { return reply }
+  }
+
+  panic("one cutoff fits in a datagram")
+}
+
+// Lists up to `count` of the entries, and names the next.
+fn cutoff_list(entries: [Entry], count: Size) -> Text {
+  page = entries.first_items(count)
   var reply = "OK count={page.size}"
-  if entries.get(cutoffs_per_page) is some(next) { reply.add(" next={calendar.format(next.at)}") }
+  if entries.get(count) is some(next) { reply.add(" next={calendar.format(next.at)}") }
   for entry in page { reply.add("\n{cutoff_line(entry)}") }
   reply
 }
@@ -77,6 +88,7 @@ fn cutoff_line(entry: Entry) -> Text {
     + " floor={format_energy(reading.floor)} reserve={format_energy(reading.reserve)}"
     + " held={format_energy(reading.held)}"
     + (entry.cutoff.waiting.map(outlet => " waiting={outlet.name}") else "")
+    + (if reading.counted > 0 { " counted={format_energy(reading.counted)}" } else { "" })
 }
 
 fn why(state: State, outlet: Outlet, through: Minute) -> Text {

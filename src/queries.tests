@@ -5,7 +5,7 @@ import ./units { watt, watt_hour }
 
 const longest_heading = "123456789012 OK count=6 next=2027-01-06T18:00\n"
 
-test "a page of the longest cutoffs fits in a datagram" {
+test "six of the longest cutoffs fit in a datagram, if no sun was counted on" {
   most_kept = 20_000 * watt_hour  // more than three outlets can ask for in a night
   reading = Reading {
     priority: :normal,

@@ -18,10 +18,12 @@ pub data Situation {
   lighting_reserve: Energy,
   sockets: PerOutlet<Socket>,
   is_dusk: Bool = false,  // whether this is the night's first minute
+  counted: Energy = 0,    // the sun that the reserve and `held` already allow for
 }
 
 // All that one outlet was judged by. `load` is the demand of the outlets of its rank or higher, and
-// `reserve` is 0 for a lamp, since the lighting reserve isn't kept from those.
+// `reserve` is 0 for a lamp, since the lighting reserve isn't kept from those. `counted` is the sun
+// that the box was counting on, which releases that didn't save it never did.
 pub data Reading {
   priority: Priority,
   demand: Demand,
@@ -32,6 +34,7 @@ pub data Reading {
   floor: Charge,
   reserve: Energy,
   held: Energy,
+  counted: Energy = 0,
 }
 
 pub type Cause =
@@ -80,6 +83,7 @@ pub fn Situation.reading(self, outlet: Outlet) -> Reading {
     floor: @battery.floor(),
     reserve: if outlet.is_lamp { 0 } else { @lighting_reserve },
     held: socket.held,
+    counted: @counted,
   }
 }
 

@@ -98,7 +98,7 @@ test "a cutoff is explained with the evidence that there was then, whatever happ
 
   for (minute, evidence) in seen {
     entry = state.cutoffs.latest(:tv, minute, 1)[0]
-    expect queries.answer(state, :why(:tv, minute))
+    expect queries.answer(state, :why(:tv, minute), room: 1000)
       .ends_with(explain(:tv, entry, evidence, :normal).join("\n"))
   }
 }
@@ -115,7 +115,7 @@ test "a cutoff that was saved without its evidence is explained with its day's" 
   entry = state.cutoffs.latest(:tv, last_minute, 1)[0]
   state.cutoffs = CutoffLog()
   state.cutoffs.record(:tv, entry.at, :cut(entry.cutoff))
-  expect queries.answer(state, :why(:tv, last_minute)).contains("dusty: it gave 80% ")
+  expect queries.answer(state, :why(:tv, last_minute), room: 1000).contains("dusty: it gave 80% ")
 }
 
 // Returns the rule that an edit breaks, in a box that has had one order and has run across

@@ -45,15 +45,17 @@ fn reply_to(datagram: [u8], tokens: Tokens) -> Text? {
     "ERR down"
   }
 
-  "{envelope.tag} {reply}\n"
+  framed(envelope.tag, reply)
 }
+
+fn framed(tag: Str, reply: Str) -> Text { "{tag} {reply}\n" }
 
 // Both refusals are shorter than a token, so a forged sender's address can't be used to flood
 // anyone.
 fn answer(envelope: protocol.Envelope, tokens: Tokens) -> Text {
   // A RUN is carried out only with the feed's token, and anything else only with the support
   // tools'.
-  claim before carry_out(request) {
+  claim before carry_out(request, _) {
     if request is :run(_) {
       Tokens.admits(_, :feed, envelope.token) returned true
     } else {
@@ -68,14 +70,14 @@ fn answer(envelope: protocol.Envelope, tokens: Tokens) -> Text {
 
   parsed = protocol.parse(envelope.words) else return "ERR syntax"
   if not tokens.admits(parsed.caller(), envelope.token) { return "ERR denied" }
-  carry_out(parsed)
+  carry_out(parsed, room: protocol.max_datagram_size - framed(envelope.tag, "").size)
 }
 
-fn carry_out(request: Request) -> Text {
+fn carry_out(request: Request, room: Int) -> Text {
   match request {
     :run(stretch) => run(stretch)
     :set_priority(outlet, order) => set_priority(outlet, order)
-    :query(query) => queries.answer(database.state(), query)
+    :query(query) => queries.answer(database.state(), query, room)
   }
 }
 
