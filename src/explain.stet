@@ -14,6 +14,20 @@ pub fn explain(outlet: Outlet, entry: Entry, health: Health, priority_now: Prior
     "The battery had {format_energy(reading.charge)} Wh, the panel gave {format_power(reading.solar)} W, "
       + "and the outlet asked for {format_power(reading.demand)} W.",
   ]
+  if entry.cutoff.cause is not :order {
+    if reading.load > reading.demand {
+      lines.push(
+        "With the outlets of its rank or higher, the load was {format_power(reading.load)} W."
+      )
+    }
+
+    if reading.counted > 0 {
+      lines.push(
+        "The box was counting on {format_energy(reading.counted)} Wh more from the sun before dusk."
+      )
+    }
+  }
+
   if entry.back is some(minute) {
     lines.push("It came back at {calendar.format(minute)}.")
   } else {
@@ -38,7 +52,7 @@ fn reason(cutoff: Cutoff) -> Text {
   match cutoff.cause {
     :order => "because a remote order had switched it off."
     :floor => "to protect the battery, which must keep {format_energy(reading.floor)} Wh."
-    :reserve => "to keep {format_energy(reading.reserve)} Wh for the lights until dawn, "
+    :reserve => "to keep {format_energy(reading.reserve)} Wh for the lights, "
       + "above the battery's floor of {format_energy(reading.floor)} Wh."
     :priority => "to keep {format_energy(reading.held)} Wh for outlets with a higher priority than "
       + "{reading.priority.name}, above the {format_energy(reading.floor + reading.reserve)} Wh "

@@ -459,8 +459,9 @@ test "an agent learns why the television went off, and that the sun brought it b
     _ = feed(evening)
     expect ask("WHY tv") == """
       OK cause=reserve
-      The tv outlet was cut at 2027-01-06T21:04, to keep 19.4 Wh for the lights until dawn, above the battery's floor of 48.0 Wh.
+      The tv outlet was cut at 2027-01-06T21:04, to keep 19.4 Wh for the lights, above the battery's floor of 48.0 Wh.
       The battery had 68.3 Wh, the panel gave 0.0 W, and the outlet asked for 50.0 W.
+      With the outlets of its rank or higher, the load was 56.0 W.
       It's still off, and its priority is normal.
       """
 
@@ -676,6 +677,14 @@ test "the morning's lamp is kept, and the radio's cutoff has the sun that was co
     expect ask("CUTOFFS radio") == """
       OK count=1
       2027-01-13T06:43 cause=reserve back=no priority=normal demand=4.0 load=207.0 solar=0.0 charge=51.4 capacity=239.7 floor=47.9 reserve=0.9 held=0.0 counted=90.0
+      """
+    expect ask("WHY radio") == """
+      OK cause=reserve
+      The radio outlet was cut at 2027-01-13T06:43, to keep 0.9 Wh for the lights, above the battery's floor of 47.9 Wh.
+      The battery had 51.4 Wh, the panel gave 0.0 W, and the outlet asked for 4.0 W.
+      With the outlets of its rank or higher, the load was 207.0 W.
+      The box was counting on 90.0 Wh more from the sun before dusk.
+      It's still off, and its priority is normal.
       """
   })
 }
