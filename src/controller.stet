@@ -328,9 +328,9 @@ spec fn Controller.is_short_for(
   left < @battery.capacity and 5 * (left - kept - spare) < @battery.capacity
 }
 
-// **No order shrinks the reserve.** Two boxes that have learned the same still have, after a minute
-// with the same usage, however their orders, sunshine and batteries differ. Only the prover runs
-// this.
+// **No order changes the reserve.** Two boxes that have learned the same needs still have, after a
+// minute with the same usage, however their orders, sunshine and batteries differ. If they've also
+// had the same sun, they have the same outlook. Only the prover runs this.
 pub fn orders_leave_the_reserve_alone(
   edit one: Controller,
   edit other: Controller,
@@ -338,13 +338,17 @@ pub fn orders_leave_the_reserve_alone(
   demands: PerOutlet<Demand>,
   sunshine: [Sunshine; 2],
   priorities: [PerOutlet<Priority>; 2],
+  later: Minute,
 ) -> Bool {
-  require one.habits == other.habits
+  require one.habits == other.habits and one.mornings == other.mornings
   claim result
 
+  is_same_sun = one.sun == other.sun and one.panel == other.panel and sunshine[0] == sunshine[1]
   _ = one.step(minute, Conditions { sunshine: sunshine[0], demands }, priorities[0])
   _ = other.step(minute, Conditions { sunshine: sunshine[1], demands }, priorities[1])
-  one.habits == other.habits
+  if one.habits != other.habits or one.mornings != other.mornings { return false }
+  if not is_same_sun { return true }
+  one.sun == other.sun and one.panel == other.panel and one.outlook(later) == other.outlook(later)
 }
 
 fn switching(situation: Situation, outlet: Outlet) -> Switching? {

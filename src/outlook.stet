@@ -11,11 +11,26 @@ pub data Outlook {
 
 // The lighting reserve. The sun may come too late for this morning's lights, so it never covers
 // them.
-pub fn Outlook.reserve(self) -> Energy { @this_morning + max(@night + @morning - @counted, 0) }
+pub fn Outlook.reserve(self) -> Energy {
+  // **The reserve's size** is the least that covers this morning by itself, and all of the lights
+  // with the sun's help.
+  spec lights = @this_morning + @night + @morning
+  claim result >= @this_morning and result + @counted >= lights
+  claim result == @this_morning or result + @counted == lights
+
+  @this_morning + max(@night + @morning - @counted, 0)
+}
 
 // What's kept from an outlet, if those of its kind that have a higher priority usually need `need`.
 // Optional outlets count only on the sun that the lights leave over.
 pub fn Outlook.held(self, outlet: Outlet, need: Energy) -> Energy {
+  claim if outlet.is_lamp { result == need - min(need, @counted) }
+
+  // No sun is counted both for the lights and for an optional outlet.
+  claim if not outlet.is_lamp {
+    @reserve() + result == @this_morning + max(@night + @morning + need - @counted, 0)
+  }
+
   sun = if outlet.is_lamp { @counted } else { max(@counted - @night - @morning, 0) }
   max(need - sun, 0)
 }

@@ -1,5 +1,6 @@
 // Learns how much sun the box can count on. It goes by what the panel gave, including what a full
 // battery spilled, so nothing that the outlets do can change it.
+import arrays
 import server/store
 import ./calendar { day_hours, DayHour, Minute }
 import ./panel
@@ -12,6 +13,8 @@ data Daylight { hours: [Energy; day_hours] = [0; day_hours] }
 
 // What this day gave after a minute that's in `hour`. That hour counts by its minutes left.
 fn Daylight.after(self, hour: DayHour, minute: Minute) -> Energy {
+  claim if 6 + hour == minute / 60 % 24 { result == in_time_left(self, minute) } by { cases hour }
+
   @hours[hour] * (59 - minute % 60) / 60 + @hours[hour + 1..].sum()
 }
 
@@ -60,8 +63,9 @@ pub fn Sun.counted(self, minute: Minute) -> Energy {
   claim @is_counted(result, minute)
 
   hour = calendar.day_hour(minute) else return 0
-  var least = @past[0].after(hour, minute)
-  for day in @past[1..] { least = min(least, day.after(hour, minute)) }
+  gave = arrays.map(@past, day => day.after(hour, minute))
+  least = gave.min() else panic("seven days are remembered")
+  prove every index in 0..days_remembered { gave[index] == in_time_left(@past[index], minute) }
   least * 3 / 4
 }
 
@@ -81,7 +85,12 @@ pub spec fn Sun.is_counted(self, counted: Int, minute: Minute) -> Bool {
 spec fn in_time_left(day: Daylight, minute: Minute) -> Int {
   opaque
   range_list(0, day_hours).sum(hour => {
-    minutes_left = (6 + hour) * 60 + 59 - minute % (24 * 60)
-    day.hours[hour] * min(max(minutes_left, 0), 60) / 60
+    if 6 + hour < minute / 60 % 24 {
+      0
+    } else if 6 + hour > minute / 60 % 24 {
+      day.hours[hour]
+    } else {
+      day.hours[hour] * (60 - (minute % 60 + 1)) / 60
+    }
   })
 }
