@@ -242,6 +242,11 @@ pub fn Controller.step(
   claim @habits.has_learned(old @habits, minute, conditions.demands)
   claim @mornings.has_learned(old @mornings, minute, conditions.demands)
 
+  // From 08:00 until dusk, nothing changes what the lights are expected to need.
+  claim if 8 * 60 <= minute % (24 * 60) < 18 * 60 {
+    @habits == old @habits and @mornings == old @mornings
+  }
+
   // It learns from all that the panel gave, even what was spilled.
   claim @sun.has_learned(old @sun, minute, result.solar)
 
@@ -349,6 +354,48 @@ pub fn orders_leave_the_reserve_alone(
   if one.habits != other.habits or one.mornings != other.mornings { return false }
   if not is_same_sun { return true }
   one.sun == other.sun and one.panel == other.panel and one.outlook(later) == other.outlook(later)
+}
+
+// Anything that the feed and the support tools can give the box for one minute.
+pub data Given { conditions: Conditions, priorities: PerOutlet<Priority>, is_wiped: Bool }
+
+// **The night isn't left short.** If an optional outlet last ran in a minute between 08:00 and
+// 18:00, the sun that was counted on then arrives, and no lamp is used meanwhile, the night begins
+// with its reserve whole or the battery full. Only the prover runs this.
+pub fn counted_sun_refills_the_reserve(
+  edit box: Controller,
+  outlet: Outlet,
+  last_ran: Minute,
+  dusk: Minute,
+  conditions: Conditions,
+  priorities: PerOutlet<Priority>,
+  afterward: [Given],
+) -> Bool {
+  require not outlet.is_lamp
+  require dusk % (24 * 60) == 18 * 60 and dusk - 10 * 60 <= last_ran < dusk
+  require afterward.size == dusk - last_ran - 1
+  claim result
+
+  outlook = box.outlook(last_ran)
+  spec before = box
+  if box.step(last_ran, conditions, priorities).delivered[Int(outlet)] == 0 { return true }
+
+  spec charge = box.battery.charge
+  var arrived = 0
+  for elapsed, given in afterward {
+    invariant box.habits == before.habits and box.mornings == before.mornings
+    invariant box.battery.capacity == before.battery.capacity
+    invariant arrived >= 0 and box.battery.charge == min(charge + arrived, box.battery.capacity)
+
+    if given.is_wiped { box.wipe_panel() }
+    step = box.step(last_ran + 1 + elapsed, given.conditions, given.priorities)
+    if step.delivered.sum() > 0 { return true }
+    arrived += step.solar
+  }
+
+  arrived < outlook.counted
+    or 5 * (box.battery.charge - box.lighting_reserve(dusk)) >= box.battery.capacity
+    or box.battery.charge == box.battery.capacity
 }
 
 fn switching(situation: Situation, outlet: Outlet) -> Switching? {
