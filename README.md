@@ -1,5 +1,5 @@
 # Solar home control box
-A UDP server that plays a household's solar controller, with a 50 W panel, a 240 Wh battery that ages, and six outlets. It learns what the household needs at night, cuts other outlets so that the lights last until dawn, and tells a support agent why.
+A UDP server that plays a household's solar controller, with a 50 W panel, a 240 Wh battery that ages, and six outlets. It learns what the household needs and how much sun to count on, cuts other outlets so that the lights last through the night and the morning, and tells a support agent why.
 
 ## Try it
 In bash:
@@ -18,8 +18,9 @@ The box answers:
 
     1 OK clock=2027-01-06T22:00
     2 OK cause=reserve
-    The tv outlet was cut at 2027-01-06T21:04, to keep 19.4 Wh for the lights until dawn, above the battery's floor of 48.0 Wh.
+    The tv outlet was cut at 2027-01-06T21:04, to keep 19.4 Wh for the lights, above the battery's floor of 48.0 Wh.
     The battery had 68.3 Wh, the panel gave 0.0 W, and the outlet asked for 50.0 W.
+    With the outlets of its rank or higher, the load was 56.0 W.
     It's still off, and its priority is normal.
 
 Real tokens should be random. The box won't start unless they differ, and each has 16 to 1,000 bytes of UTF-8 and no white space. Nothing is encrypted, so keep the box on a private network.
@@ -30,10 +31,23 @@ The outlets are `lamp1` and `lamp2`, and the optional `phone`, `radio`, `tv` and
 | | What it is | Kept from |
 |-|-|-|
 | `floor` | a fifth of the battery's present capacity | every outlet |
-| `reserve` | what the lamps usually need from now until dawn | optional outlets |
-| `held` | what outlets of a higher priority usually need until dawn | lower priorities of the same kind |
+| `reserve` | `this_morning`, plus whatever of `night` + `morning` isn't covered by `counted` | optional outlets |
+| `held` | what outlets of a higher priority usually need in the dark until dawn, less the sun that's left for them | lower priorities of the same kind |
 
-The usual need is the second highest of the last seven nights, plus a tenth. An outlet that was cut comes back once there's 5% of the battery to spare. At 18:00 a lamp doesn't wait for that, so it can use whatever the day has saved. NOTES.md has the finer rules.
+Those come from what the box has learned:
+
+| | What it is |
+|-|-|
+| `night` | what the lamps usually need from now until 06:00, or by day from 18:00 to 06:00 |
+| `morning` | what they usually need from 06:00 to 08:00 |
+| `this_morning` | what's still to come of that today. Outside those hours it's 0 |
+| `counted` | three quarters of the least that the panel gave from the end of this minute until 18:00, on any of the last seven days. The present hour counts by its minutes left. At night it's 0 |
+
+The usual need is the second highest of the last seven nights or mornings, plus a tenth. Any `counted` that's left after covering `night` + `morning` comes off each optional outlet's `held`, and all of it comes off a lamp's.
+
+**A day that's duller than the one counted on can leave the night short,** since the outlets may already have used what the sun was to put back.
+
+An outlet that was cut comes back once there's 5% of the battery to spare. At 18:00 a lamp doesn't wait for that, so it can use whatever the day has saved. NOTES.md has the finer rules.
 
 ## The protocol
 A request is one datagram, `TOKEN TAG COMMAND`, and its reply is one too, `TAG OK …` or `TAG ERR word`. Each has at most 1,200 bytes. The tag is any number of up to 12 digits. A datagram of another shape gets no reply. If a reply doesn't come, send the same request again, which is always safe.
@@ -49,9 +63,10 @@ Times are local, as in `2027-01-06T18:00`, and dates are as in `2027-01-06`. Pow
 | Command | What it does |
 |-|-|
 | `STATUS` | Shows the clock, the battery, the reserve, and each outlet's power, priority and revision |
+| `OUTLOOK` | Shows the figures behind STATUS's reserve, as in `OK night=22.0 morning=3.3 this_morning=3.3 counted=90.0 reserve=3.3` |
 | `PRIORITY OUTLET LEVEL REVISION` | Sets a priority, from the next minute that's run. REVISION is the outlet's present one plus 1 |
 | `WHY OUTLET [TIME]` | Explains the latest cutoff up to that time, and any dust or wear that had shown by then. If there was none, the reply is `OK cause=none` |
-| `CUTOFFS OUTLET [TIME]` | Lists up to six cutoffs with their readings, newest first |
+| `CUTOFFS OUTLET [TIME]` | Lists up to six cutoffs with their readings, newest first, or as many as fit in the datagram |
 | `HISTORY [DATE]` | Lists up to seven days, newest first |
 | `HEALTH [DATE]` | Calls the panel `good`, `dusty` or `unknown`, and the battery `good`, `worn` or `unknown`, with the evidence |
 
@@ -62,7 +77,7 @@ If a list goes on, its first line has `next=`, which is the TIME or DATE to ask 
     panel verdict=good percent=99 since=2027-01-08 gave=398.4 expected=400.0
     battery verdict=good percent=100 since=2027-01-06 gave=60.0 gauge_fell=25% holds=240.0
 
-A cutoff's `cause` is `floor`, `reserve`, `priority` (it would have used what's `held`), `outranked` (by the outlet that `waiting=` names) or `order`. Its `demand` is the outlet's own, and `load` adds the others of its rank or higher. A day's `solar` includes what a full battery spilled, and `unmet` is what was asked of outlets that were off.
+A cutoff's `cause` is `floor`, `reserve`, `priority` (it would have used what's `held`), `outranked` (by the outlet that `waiting=` names) or `order`. Its `demand` is the outlet's own, and `load` adds the others of its rank or higher. If the box was counting on any sun, the line ends with that, as in `counted=90.0`. Unless the cause is `order`, WHY gives that too, and the load if it was more than the demand. A day's `solar` includes what a full battery spilled, and `unmet` is what was asked of outlets that were off.
 
 | Error | Meaning |
 |-|-|
@@ -78,8 +93,11 @@ For any sunshine, usage and priorities:
 **The lights and the floor**
 - The battery never goes below a fifth of its capacity, and whatever the outlets get comes out of it or the panel.
 - A minute in which an optional outlet runs ends with the lighting reserve whole, or the battery full.
-- That reserve is what the lamps asked for from this hour until dawn, on the second highest of the seven nights that the box remembers, plus a tenth. What they've already asked for tonight is taken off, hour by hour. By day it covers the whole night. What's `held` for higher priorities is worked out in the same way, for lamps too.
-- The box learns from what was asked for between 18:00 and 06:00, whatever was cut or switched off, so no order changes the reserve, then or on a later night. Each night that asked for a lamp replaces the oldest.
+- The reserve and `held` follow from `night`, `morning`, `this_morning` and `counted` as described above.
+- `night` is what the lamps asked for from this hour until dawn, on the second highest of the seven nights that the box remembers, plus a tenth. What they've already asked for tonight is taken off, hour by hour. By day it covers the whole night. What higher priorities need, before the sun comes off their `held`, is worked out in the same way, for lamps too. So are `this_morning` and, with nothing taken off, `morning`, from the seven mornings.
+- `counted` is three quarters of the least that the seven remembered days gave in the time left, taking each hour's sun as evenly spread. It's 0 at night.
+- The box learns from what was asked for between 18:00 and 06:00, and of the lamps until 08:00, whatever was cut or switched off. It learns from all that the panel gave between 06:00 and 18:00. So no order changes `counted` or the reserve, then or later. Each day, each morning, and each night that asked for a lamp replaces the oldest.
+- If an optional outlet last ran in a minute between 08:00 and 18:00, the sun counted on then arrives, and no lamp is used meanwhile, the night begins with its reserve whole or the battery full.
 
 **Cutoffs**
 - An outlet gets all that it asks for unless it's cut, and none runs while a more important one is refused.
@@ -97,13 +115,14 @@ For any sunshine, usage and priorities:
 - They begin at a request that has been parsed, and end at the saved data. Parsing, finding the rows for a query, and the wording and figures of replies are only tested. So is the hand-over of a request to `State.run` or `State.give_order`.
 - They take the store's tables on trust, and say nothing of how long a reply takes.
 - They're about requests that finish, and don't rule out a panic. One that panics saves nothing.
-- The reserve is proved to match the past nights. A night that needs more can still lose a lamp.
+- The reserve is proved to match the past nights, mornings and days. A night or a morning that needs more, or a duller day, can still lose a lamp.
 
 ## What's checked or tested
 Five rules are checked at every change as well as proved, and nothing is saved if one is broken. They're those above about the record of a cutoff, cutoffs with no restart, the clock, changes between one RUN and the next, and revisions.
 
 The rest is only tested:
-- that a reserve that's whole at dusk lasts the usual lights until dawn, and what a new box assumes
+- that a reserve that's whole at dusk lasts the usual lights until dawn, that the morning's lamp is kept, and what a new box assumes
+- that a page of cutoffs has as many as fit
 - what the panel gives, and how fast dust gathers and the battery ages
 - the time at which a cutoff's power came back
 - the histories, the evidence of dust and wear, and that WHY uses the evidence that there was at the cutoff

@@ -45,7 +45,7 @@ def feed(minutes, fields=""):
 
 
 def everything():
-    queries = ["STATUS", "HISTORY", "HEALTH"]
+    queries = ["STATUS", "OUTLOOK", "HISTORY", "HEALTH"]
     queries += [f"{query} {outlet}" for query in ["WHY", "CUTOFFS"] for outlet in OUTLETS]
     return {query: ask(query) for query in queries}
 
