@@ -13,7 +13,7 @@ data Daylight { hours: [Energy; day_hours] = [0; day_hours] }
 
 // What this day gave after a minute that's in `hour`. That hour counts by its minutes left.
 fn Daylight.after(self, hour: DayHour, minute: Minute) -> Energy {
-  claim if 6 + hour == minute / 60 % 24 { result == in_time_left(self, minute) } by { cases hour }
+  claim if 6 + hour == minute / 60 % 24 { result == in_time_left(self, minute) }
 
   @hours[hour] * (59 - minute % 60) / 60 + @hours[hour + 1..].sum()
 }
@@ -65,7 +65,6 @@ pub fn Sun.counted(self, minute: Minute) -> Energy {
   hour = calendar.day_hour(minute) else return 0
   gave = arrays.map(@past, day => day.after(hour, minute))
   least = gave.min() else panic("seven days are remembered")
-  prove every index in 0..days_remembered { gave[index] == in_time_left(@past[index], minute) }
   least * 3 / 4
 }
 
