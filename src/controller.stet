@@ -92,7 +92,13 @@ pub fn Controller.outlook(self, minute: Minute) -> Outlook {
   }
 }
 
-pub fn Controller.lighting_reserve(self, minute: Minute) -> Energy { @outlook(minute).reserve() }
+pub fn Controller.lighting_reserve(self, minute: Minute) -> Energy {
+  spec outlook = @outlook(minute)
+  spec lights = outlook.night + outlook.morning
+  claim result == outlook.this_morning + lights - min(lights, outlook.counted)
+
+  @outlook(minute).reserve()
+}
 
 // From 06:00 until 19:00, all twelve hours of the night are still to be covered.
 spec fn dark_hours_gone(minute: Minute) -> NightHour {
@@ -107,6 +113,16 @@ pub fn Controller.held_from(
   minute: Minute,
   priorities: PerOutlet<Priority>,
 ) -> Energy {
+  spec outlook = @outlook(minute)
+  spec for_lights = if outlet.is_lamp {
+    0
+  } else {
+    min(outlook.night + outlook.morning, outlook.counted)
+  }
+
+  claim result
+    == max(@need_ahead_of(outlet, minute, priorities) - (outlook.counted - for_lights), 0)
+
   @outlook(minute).held(outlet, @need_ahead_of(outlet, minute, priorities))
 }
 
