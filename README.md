@@ -96,7 +96,7 @@ For any sunshine, usage and priorities:
 - The reserve and `held` follow from `night`, `morning`, `this_morning` and `counted` as described above.
 - `night` is what the lamps asked for from this hour until dawn, on the second highest of the seven nights that the box remembers, plus a tenth. What they've already asked for tonight is taken off, hour by hour. By day it covers the whole night. What higher priorities need, before the sun comes off their `held`, is worked out in the same way, for lamps too. So are `this_morning` and, with nothing taken off, `morning`, from the seven mornings.
 - `counted` is three quarters of the least that the seven remembered days gave in the time left, taking each hour's sun as evenly spread. It's 0 at night.
-- The box learns from what was asked for between 18:00 and 06:00, and of the lamps until 08:00, whatever was cut or switched off. It learns from all that the panel gave between 06:00 and 18:00. So no order changes `counted` or the reserve, then or later. Each day, each morning, and each night that asked for a lamp replaces the oldest.
+- The box learns from what was asked for between 18:00 and 06:00, and of the lamps until 08:00, whatever was cut or switched off. It learns from all that the panel gave between 06:00 and 18:00. So no order changes `counted` or the reserve, then or later. Each day and each morning replaces the oldest, and a night does if it asked for a lamp.
 - If an optional outlet last ran in a minute between 08:00 and 18:00, the sun counted on then arrives, and no lamp is used meanwhile, the night begins with its reserve whole or the battery full.
 
 **Cutoffs**

@@ -23,7 +23,7 @@ pub data Situation {
 
 // All that one outlet was judged by. `load` is the demand of the outlets of its rank or higher, and
 // `reserve` is 0 for a lamp, since the lighting reserve isn't kept from those. `counted` is the sun
-// that the box was counting on, which releases that didn't save it never did.
+// that the box was counting on, and is 0 in a cutoff from before it counted on any.
 pub data Reading {
   priority: Priority,
   demand: Demand,
