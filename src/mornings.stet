@@ -1,6 +1,5 @@
 // Learns what the lamps usually need from 06:00 to 08:00. As at night, it goes by what was asked
 // for.
-import arrays
 import server/store
 import ./calendar { Minute, morning_hours, MorningHour }
 import ./habits
@@ -105,7 +104,13 @@ pub fn Mornings.need_left(self, minute: Minute) -> Energy {
 fn Mornings.need(self, from: MorningHour, today: Morning) -> Energy {
   claim @is_usual_need(result, from, today)
 
-  habits.usual_need(arrays.map(@past, morning => morning.need(from, today)))
+  var needs: [Energy; mornings_remembered] = [0; mornings_remembered]
+  for index, morning in @past { needs[index] = morning.need(from, today) }
+  prove every index in 0..mornings_remembered {
+    needs[index] == still_to_come(@past[index], from, today)
+  }
+
+  habits.usual_need(needs)
 }
 
 pub spec fn Mornings.is_usual_whole(self, kept: Int) -> Bool { @is_usual_need(kept, 0, Morning {}) }

@@ -1,6 +1,5 @@
 // Learns how much sun the box can count on. It goes by what the panel gave, including what a full
 // battery spilled, so nothing that the outlets do can change it.
-import arrays
 import server/store
 import ./calendar { day_hours, DayHour, Minute }
 import ./panel
@@ -63,7 +62,8 @@ pub fn Sun.counted(self, minute: Minute) -> Energy {
   claim @is_counted(result, minute)
 
   hour = calendar.day_hour(minute) else return 0
-  gave = arrays.map(@past, day => day.after(hour, minute))
+  var gave: [Energy; days_remembered] = [0; days_remembered]
+  for index, day in @past { gave[index] = day.after(hour, minute) }
   least = gave.min() else panic("seven days are remembered")
   least * 3 / 4
 }
