@@ -1,7 +1,8 @@
 # Notes
 
 ## Open questions
-- **Is rule 7 meant by the hour?** The box remembers each hour's total, and the present hour counts by its minutes left. If an hour's sun always came in its first ten minutes, the box still counts on some of it at twenty past. Here "the time left" takes each hour's sun as evenly spread.
+- **What follows a timed order that was given during another?** Here the newer one replaces the older, and the outlet then goes back to its last priority that had no end. Going back to the older one's level for good would break rule 10. The older one doesn't resume for any minutes that it had left either, so an agent can shorten an order by giving it again.
+- **Is a repeat of a timed order still `OK` once it has lapsed?** Here it is, with the present setting, as in `OK priority=low revision=1` for `PRIORITY fan off 1 120`. An agent who was told `stale` might give the order a second time.
 
 ## Rules that must always hold
 1. Nothing but a lamp uses the energy that's kept for my lights.
@@ -10,9 +11,11 @@
 4. My outlets aren't cut without a reason, and never while a less important one runs.
 5. A request that arrives twice, or late, doesn't count twice or undo a newer one.
 6. What the box has confirmed survives a crash, and only the supplier can read or change it.
-7. The box never counts on more than three quarters of the least that the remembered days gave in the time left, or on any sun at night.
+7. The box never counts on more than three quarters of the least that the remembered days gave in the time left, or on any sun at night. The time left takes each hour's sun as evenly spread.
 8. No order changes the sun that's counted on or the lighting reserve, not even one that switches a lamp off.
 9. If an optional outlet last ran in a minute between 08:00 and 18:00, the sun counted on then arrives, and no lamp is used meanwhile, my night begins with its reserve whole or the battery full.
+10. Once a timed order's minutes are up, it has no more say over my outlet's priority.
+11. An order lapses in the same minute however the feed splits the time into RUNs.
 
 ## Other rules
 - A new box has a full battery and a clean panel. The phone is `high`, the fan `low` and the rest `normal`.
@@ -28,7 +31,8 @@
 - Outlets of one rank are judged together, by what they all ask for, even those that are off. So a radio goes off with the television.
 - An outlet is cut only when something asks it for power, even if it's `off`. It stays cut if that's then unplugged.
 - A cutoff keeps its first cause until the power comes back, even if the reason changes meanwhile.
-- An outlet whose priority has changed since it was cut doesn't wait for the spare 5%.
+- An outlet whose priority isn't the one that it was cut under doesn't wait for the spare 5%, whether an order or a lapse changed it.
+- A PRIORITY is a repeat only if its level, revision and MINUTES are all those of the outlet's latest order. A repeat doesn't start the minutes again.
 - Each midnight, dust takes another 0.4% of the light, up to 40%. The battery loses 0.01% of its first capacity, and 0.04% for each 240 Wh that it gave, down to 30%. Charging loses nothing, and the box itself uses nothing.
 - The panel is dusty if it gave under 85% of what a clean one would, over the fewest recent days in which that comes to 100 Wh. The battery is worn if a week's discharges show under 80% of its first capacity. With under 100 Wh of sun in the week, or a fall of under 20% on the gauge, the verdict is `unknown`.
 - WHY explains a cutoff that an earlier release saved without its evidence by the evidence of its whole day.
