@@ -7,6 +7,9 @@ pub const minutes_per_day = 24 * 60
 pub const last_minute = time.max_millis / 60_000
 pub type Minute = Int where 0 <= it <= last_minute
 
+// A count of the minutes that the box has run. Unlike the clock, it's known before the first.
+pub type MinutesRun = Int where 0 <= it
+
 // Near the equator, it's dark from about 18:00 to 06:00 all year.
 const dusk_hour = 18
 pub const night_hours = 12

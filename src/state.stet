@@ -1,7 +1,7 @@
 // The saved data, and the rules that every change to it has to follow.
 import server/saved_state
 import server/store
-import ./calendar { Minute }
+import ./calendar { Minute, MinutesRun }
 import ./controller { Conditions, Controller }
 import ./cutoffs { CutoffLog }
 import ./feed { Stretch }
@@ -17,6 +17,9 @@ pub type State {
 
   // The key is an outlet's name. One that has had no order has no row.
   settings: store.Table<Text, Setting> = store.Table(),
+
+  // In an earlier release's data, this starts from 0 too.
+  pub readonly minutes_run: MinutesRun = 0,
 }
 
 pub State is store.Tables
@@ -42,6 +45,17 @@ pub State is saved_state.Stored {
 
     kept_turn = tx.keeps_rule("the box and its records change only with the next stretch", in_turn)
     proved require kept_turn
+
+    minutes_added = if after.latest_stretch != before.latest_stretch
+        and after.latest_stretch is some(stretch) {
+      stretch.end - stretch.start
+    } else {
+      0
+    }
+
+    all_counted = after.minutes_run - before.minutes_run == minutes_added
+    kept_count = tx.keeps_rule("each minute that's run is counted once", all_counted)
+    proved require kept_count
 
     next_revision = after.settings.all_changes(before.settings, (_, was, now) => {
       now is some(setting) and setting.revision - 1 == (was?.revision else 0)
@@ -108,7 +122,9 @@ pub fn State.run(edit self, stretch: Stretch) -> Bool {
 
   // **Once.** A stretch that starts at the clock is run to its end. Any other changes nothing.
   claim if is_next {
-    @latest_stretch == stretch and identical(@settings, old @settings)
+    @latest_stretch == stretch
+      and @minutes_run == old @minutes_run + stretch.end - stretch.start
+      and identical(@settings, old @settings)
   } else {
     identical(self, old self)
   }
@@ -134,6 +150,7 @@ pub fn State.run(edit self, stretch: Stretch) -> Bool {
   if stretch.is_wiped { @controller.wipe_panel() }
   priorities = @priorities()
   for minute in stretch.start..stretch.end { @run_minute(minute, stretch.conditions, priorities) }
+  @minutes_run += stretch.end - stretch.start
   @latest_stretch = stretch
   true
 }

@@ -153,6 +153,16 @@ test "the box and its records can't change between stretches, and no minute can 
   }) == rule
 }
 
+test "the count of minutes moves only with a stretch, and by its length" {
+  rule = "each minute that's run is counted once"
+  error = each(-1, 1)
+  expect rule_broken_by(state => state.minutes_run += error) == rule
+  expect rule_broken_by(state => {
+    state.live(10, idle)
+    state.minutes_run += error
+  }) == rule
+}
+
 test "a setting can't be removed, or saved with any revision but the next" {
   rule = "a setting changes only to its next revision"
   wrong = Setting { priority: :low, revision: each(0, 1, 3) }
