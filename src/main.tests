@@ -717,3 +717,108 @@ test "a page has as many cutoffs as fit in the datagram, beside its tag and any 
     expect ask("CUTOFFS radio 2027-01-13T10:22").starts_with("OK count=2\n2027-01-13T10:22 ")
   })
 }
+
+// ## Timed orders
+
+fn status_of(outlet: Str) -> Text {
+  status = ask("STATUS")
+  Text(status.lines().first_where(line => line.starts_with("{outlet} ")) else panic("{status}"))
+}
+
+fn switch_the_fan_off_for_two_hours() {
+  _ = feed("2027-01-06T12:00 10 fan=15")
+  expect ask("PRIORITY fan off 1 120") == "OK priority=off revision=1 left=120 then=low"
+}
+
+// The reply to `CUTOFFS fan` once that order has lapsed.
+fn afternoon_cutoffs() -> Text {
+  "OK count=1\n2027-01-06T12:10 cause=order back=2027-01-06T14:10 priority=off demand=15.0"
+    + " load=15.0 solar=0.0 charge=237.5 capacity=240.0 floor=48.0 reserve=39.6 held=0.0"
+}
+
+test "the fan is off for an afternoon, and comes back by itself" {
+  with_server(() => {
+    switch_the_fan_off_for_two_hours()
+    live(119, "fan=15")
+    expect status_of("fan") == "fan power=cut priority=off revision=1 held=0.0 left=1 then=low"
+    expect ask("WHY fan").ends_with("It's still off, and its priority is off.")
+    live(1, "fan=15")
+    expect status_of("fan") == "fan power=cut priority=low revision=1 held=0.0"
+    expect ask("WHY fan").ends_with("It's still off, and its priority is low.")
+    live(1, "fan=15")
+    expect status_of("fan") == "fan power=on priority=low revision=1 held=0.0"
+    expect ask("CUTOFFS fan") == afternoon_cutoffs()
+    expect ask("PRIORITY fan normal 2") == "OK priority=normal revision=2"
+  })
+}
+
+test "an order lapses in the middle of a stretch" {
+  with_server(() => {
+    switch_the_fan_off_for_two_hours()
+    live(300, "fan=15")
+    expect ask("HISTORY").contains(" used=47.5 unmet=30.0 ")
+    expect ask("CUTOFFS fan") == afternoon_cutoffs()
+  })
+}
+
+test "a television that's raised for a match is cut only after it" {
+  is_raised = each(true, false)
+  with_server(() => {
+    for day in 6..=7 {
+      _ = feed("2027-01-0{day}T18:00 240 lamp1=5 phone=10")
+      live(480)
+      live(720, "sun=400")
+    }
+
+    if is_raised {
+      expect ask("PRIORITY tv high 1 120") == "OK priority=high revision=1 left=120 then=normal"
+      expect status_of("tv") == "tv power=on priority=high revision=1 held=0.0 left=120 then=normal"
+    }
+
+    live(180, "lamp1=5 tv=65")
+    if is_raised {
+      expect ask("CUTOFFS tv") == """
+        OK count=1
+        2027-01-08T20:03 cause=priority back=no priority=normal demand=65.0 load=70.0 solar=0.0 charge=96.4 capacity=239.9 floor=48.0 reserve=26.1 held=22.0
+        """
+      expect status_of("tv") == "tv power=cut priority=normal revision=1 held=11.0"
+    } else {
+      expect ask("CUTOFFS tv 2027-01-08T19:50").starts_with("OK count=1\n2027-01-08T19:50 ")
+    }
+  })
+}
+
+test "an order can be timed before the clock is set, and counts on across a crash" {
+  with_server(() => {
+    expect ask("PRIORITY lamp2 high 1 1440") == "OK priority=high revision=1 left=1440 then=normal"
+    _ = feed("2027-01-06T12:00 40")
+    power_loss()
+    start([])
+    expect status_of("lamp2")
+      == "lamp2 power=on priority=high revision=1 held=0.0 left=1400 then=normal"
+    live(1400)
+    expect status_of("lamp2") == "lamp2 power=on priority=normal revision=1 held=0.0"
+  })
+}
+
+test "the level that an outlet already has can be timed" {
+  with_server(() => {
+    expect ask("PRIORITY tv normal 1 30") == "OK priority=normal revision=1 left=30 then=normal"
+  })
+}
+
+test "a timed order that's refused changes nothing" {
+  with_server(() => {
+    status = ask("STATUS")
+    for minutes in ["0", "1441", "1.5", "30 30", "-1", "+30", "soon", "99999999999999999999"] {
+      expect ask("PRIORITY tv high 1 {minutes}") == "ERR syntax"
+    }
+
+    expect exchange("feed", "{feed_token} 1 PRIORITY tv high 1 30") == "1 ERR denied\n"
+    for order in ["high 2 30", "normal 0 30"] {
+      expect ask("PRIORITY tv {order}") == "ERR stale priority=normal revision=0"
+    }
+
+    expect ask("STATUS") == status
+  })
+}

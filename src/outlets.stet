@@ -1,4 +1,6 @@
 // The box's outlets, and the priorities that callers give them.
+import server/store
+import ./calendar { minutes_per_day, MinutesRun }
 
 pub table Outlet | is_lamp: Bool | first_priority: Priority {
   lamp1          | true          | :normal
@@ -46,18 +48,66 @@ pub proof fn lamps_come_first(lamp: Outlet, its: Priority, other: Outlet, others
 
 pub type Revision = Int where 0 <= it
 
-// An outlet's priority, and the number of orders that have set it.
-pub data Setting { priority: Priority, revision: Revision = 0 }
+// How long a timed order holds.
+pub type Term = Int where 1 <= it <= minutes_per_day
 
-// An order names the revision that it makes, since datagrams can be repeated and reordered. Returns
-// whether the order is now in force, which is also true of a repeat of the latest one.
-pub fn Setting.obey(edit self, order: Setting) -> Bool {
-  claim result == (order.revision == old @revision + 1 or order == old self)
-  claim self == if result { order } else { old self }
+// An order names the revision that it makes, since datagrams can be repeated and reordered. Without
+// a term, it has no end.
+pub data Order { priority: Priority, revision: Revision, term: Term? = none }
 
-  // A late order never undoes a newer one.
+// A timed order, which lapses once the box has run `until` minutes.
+pub data Timed { priority: Priority, term: Term, until: MinutesRun }
+
+// `lasting` is the priority whenever no timed order holds, and `revision` is the number of orders.
+// If the latest was timed, it's kept even after it lapses, so that a repeat of it is recognized.
+pub data Setting { lasting: Priority, revision: Revision = 0, timed: Timed? = none }
+
+pub Setting is store.Row { lasting as "priority" }
+
+// The priority that's in force for the next minute.
+pub fn Setting.priority(self, now: MinutesRun) -> Priority {
+  if @timed is some(timed) and now < timed.until { timed.priority } else { @lasting }
+}
+
+// Returns none unless a timed order still holds.
+pub fn Setting.minutes_left(self, now: MinutesRun) -> Int? {
+  timed = try @timed
+  if now < timed.until { timed.until - now } else { none }
+}
+
+// An outlet that has had no order is as if revision 0 had given it its first priority.
+pub fn Setting.latest_order(self) -> Order {
+  Order { priority: @timed?.priority else @lasting, revision: @revision, term: @timed?.term }
+}
+
+// Returns whether the order is now the latest, which is also true of a repeat of that one.
+pub fn Setting.obey(edit self, order: Order, now: MinutesRun) -> Bool {
+  spec is_next = order.revision == old @revision + 1
+
+  claim result == (is_next or order == (old self).latest_order())
+  claim if is_next { @has_obeyed(old self, order, now) } else { self == old self }
+
+  // A late order never undoes a newer one, and a repeat doesn't start its minutes again.
   claim if order.revision <= old @revision { self == old self }
 
-  if order.revision - 1 == @revision { self = order }
-  self == order
+  if order.revision - 1 != @revision { return order == @latest_order() }
+  @revision = order.revision
+  @timed = order.term.map(term => Timed { priority: order.priority, term, until: now + term })
+  if order.term is none { @lasting = order.priority }
+  true
+}
+
+// Whether this is what an order makes of `before`, if it's given after `given` minutes. Any timed
+// order that `before` had is gone.
+pub spec fn Setting.has_obeyed(self, before: Setting, order: Order, given: Int) -> Bool {
+  @revision == order.revision
+    and if order.term is some(term) {
+      @lasting == before.lasting
+        and @timed is some(timed)
+        and timed.priority == order.priority
+        and timed.term == term
+        and timed.until == given + term
+    } else {
+      @lasting == order.priority and @timed is none
+    }
 }

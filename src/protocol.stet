@@ -4,7 +4,7 @@ import ./access { Caller }
 import ./calendar { Minute }
 import ./controller { Conditions }
 import ./feed { Minutes, Stretch }
-import ./outlets { Outlet, outlet_count, per_outlet, PerOutlet, Priority, Revision, Setting }
+import ./outlets { Order, Outlet, outlet_count, per_outlet, PerOutlet, Priority, Revision, Term }
 import ./units { Demand, Sunshine }
 
 // A datagram of this size crosses a mobile network in one piece.
@@ -15,7 +15,7 @@ const max_tag_size = 12
 // The reply begins with the request's tag, so that a client can tell which request it answers.
 pub data Envelope { token: Str, tag: Str, words: List<Str> }
 
-pub type Request = run(Stretch) | set_priority(Outlet, Setting) | query(Query)
+pub type Request = run(Stretch) | set_priority(Outlet, Order) | query(Query)
 
 pub type Query =
   | status
@@ -54,13 +54,21 @@ pub fn parse(words: [Str]) -> Request? {
       :query(:why(try Outlet.from_name(outlet), try parse_last_minute(words[2..])))
     ["CUTOFFS", outlet, ..] =>
       :query(:cutoffs(try Outlet.from_name(outlet), try parse_last_minute(words[2..])))
-    ["PRIORITY", outlet, priority, revision] => :set_priority(
-      try Outlet.from_name(outlet),
-      Setting {
-        priority: try Priority.from_name(priority),
-        revision: try Revision.of(try revision.parse_digits(10)),
-      },
-    )
+    ["PRIORITY", outlet, priority, revision, ..] =>
+      :set_priority(try Outlet.from_name(outlet), try parse_order(priority, revision, words[4..]))
+    else => none
+  }
+}
+
+fn parse_order(priority: Str, revision: Str, rest: [Str]) -> Order? {
+  order = Order {
+    priority: try Priority.from_name(priority),
+    revision: try Revision.of(try revision.parse_digits(10)),
+  }
+
+  match rest {
+    [] => order
+    [minutes] => Order { ..order, term: try Term.of(try minutes.parse_digits(10)) }
     else => none
   }
 }

@@ -30,6 +30,17 @@ pub fn clock_field(state: State) -> Text {
   "clock={state.clock().map(minute => calendar.format(minute)) else "unset"}"
 }
 
+pub fn setting_fields(state: State, outlet: Outlet) -> Text {
+  "priority={state.priority(outlet).name} revision={state.setting(outlet).revision}"
+}
+
+// How a line about the outlet ends, which is with nothing unless its priority is timed.
+pub fn lapse_fields(state: State, outlet: Outlet) -> Text {
+  setting = state.setting(outlet)
+  left = setting.minutes_left(state.minutes_run) else return ""
+  " left={left} then={setting.lasting.name}"
+}
+
 // Until the clock is set, replies show what the box would keep at noon.
 fn minute_shown(state: State) -> Minute { state.clock() else (12 * 60) }
 
@@ -41,12 +52,10 @@ fn status(state: State) -> Text {
     + " capacity={format_energy(battery.capacity)} floor={format_energy(battery.floor())}"
     + " reserve={format_energy(controller.lighting_reserve(minute))}"
   for outlet in Outlet.all {
-    setting = state.setting(outlet)
     held = controller.held_from(outlet, minute, state.priorities())
     reply.add("\n{outlet.name} power={if controller.is_cut(outlet) { "cut" } else { "on" }}")
-    reply.add(
-      " priority={setting.priority.name} revision={setting.revision} held={format_energy(held)}"
-    )
+    reply.add(" {setting_fields(state, outlet)} held={format_energy(held)}")
+    reply.add(lapse_fields(state, outlet))
   }
 
   reply
@@ -97,7 +106,7 @@ fn why(state: State, outlet: Outlet, through: Minute) -> Text {
   // For a cutoff that was saved without its evidence, the nearest thing is that of its whole day.
   found = state.cutoffs.evidence_at(entry.at)
     else health.examine(state.history, calendar.date_of(entry.at))
-  lines = explain(outlet, entry, found, state.setting(outlet).priority)
+  lines = explain(outlet, entry, found, state.priority(outlet))
   "OK cause={entry.cutoff.cause.name}\n{lines.join("\n")}"
 }
 

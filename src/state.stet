@@ -7,7 +7,7 @@ import ./cutoffs { CutoffLog }
 import ./feed { Stretch }
 import ./health
 import ./history { History }
-import ./outlets { Outlet, per_outlet, PerOutlet, Priority, Setting }
+import ./outlets { Order, Outlet, per_outlet, PerOutlet, Priority, Setting }
 
 pub type State {
   pub readonly controller: Controller = Controller(),
@@ -83,31 +83,33 @@ pub proof fn a_new_log_agrees() { claim State {}.log_agrees() }
 // ## Orders
 
 pub fn State.setting(self, outlet: Outlet) -> Setting {
-  @settings.get(outlet.name) else Setting { priority: outlet.first_priority }
+  @settings.get(outlet.name) else Setting { lasting: outlet.first_priority }
 }
 
-pub fn State.priorities(self) -> PerOutlet<Priority> {
-  per_outlet(outlet => @setting(outlet).priority)
-}
+// The priority that's in force for the next minute.
+pub fn State.priority(self, outlet: Outlet) -> Priority { @setting(outlet).priority(@minutes_run) }
 
-// Returns the outlet's setting afterward, which is `order` unless that was out of turn.
-pub fn State.give_order(edit self, outlet: Outlet, order: Setting) -> Setting {
+pub fn State.priorities(self) -> PerOutlet<Priority> { per_outlet(outlet => @priority(outlet)) }
+
+// Returns false if the order is neither the outlet's next nor a repeat of its latest.
+pub fn State.give_order(edit self, outlet: Outlet, order: Order) -> Bool {
   spec was = old @setting(outlet)
 
   // **Once.** The next revision is saved, for just that outlet. Any other order changes nothing.
   claim if order.revision == was.revision + 1 {
-    @setting(outlet) == order
+    @setting(outlet).has_obeyed(was, order, old @minutes_run)
       and @settings.differs_only_at(old @settings, outlet.name)
       and identical(self, State { ..old self, settings: @settings })
   } else {
     identical(self, old self)
   }
 
-  claim result == @setting(outlet)
+  claim result == (order.revision == was.revision + 1 or order == was.latest_order())
 
   var setting = @setting(outlet)
-  if order != setting and setting.obey(order) { @settings.put(outlet.name, setting) }
-  setting
+  if not setting.obey(order, @minutes_run) { return false }
+  if setting != @setting(outlet) { @settings.put(outlet.name, setting) }
+  true
 }
 
 // ## Time
@@ -133,12 +135,15 @@ pub fn State.run(edit self, stretch: Stretch) -> Bool {
 
   claim Controller.wipe_panel.calls.size == if is_next and stretch.is_wiped { 1 } else { 0 }
 
-  // Each of its minutes is run once and in order, with its conditions and the saved priorities.
+  // Each of its minutes is run once and in order, with its conditions and the priorities that are
+  // in force in that minute.
   claim State.run_minute.calls.size == if is_next { stretch.end - stretch.start } else { 0 }
   claim before State.run_minute(_, minute, conditions, priorities) {
     minute == stretch.start + State.run_minute.calls.size
       and conditions == stretch.conditions
-      and priorities == per_outlet(outlet => (old self).setting(outlet).priority)
+      and priorities == per_outlet(outlet => {
+        (old self).setting(outlet).priority(old @minutes_run + minute - stretch.start)
+      })
   }
 
   match feed.turn_of(stretch, @latest_stretch) {
@@ -148,9 +153,13 @@ pub fn State.run(edit self, stretch: Stretch) -> Bool {
   }
 
   if stretch.is_wiped { @controller.wipe_panel() }
-  priorities = @priorities()
-  for minute in stretch.start..stretch.end { @run_minute(minute, stretch.conditions, priorities) }
-  @minutes_run += stretch.end - stretch.start
+  settings = per_outlet(outlet => @setting(outlet))
+  for minute in stretch.start..stretch.end {
+    priorities = per_outlet(outlet => settings[Int(outlet)].priority(@minutes_run))
+    @run_minute(minute, stretch.conditions, priorities)
+    @minutes_run += 1
+  }
+
   @latest_stretch = stretch
   true
 }

@@ -9,7 +9,7 @@ type Watts = Int where 0 <= it <= 120
 type Action = order(Outlet, Priority) | live(Length, is_sunny: Bool, PerOutlet<Watts>)
 
 fn State.order(edit self, outlet: Outlet, priority: Priority) {
-  _ = @give_order(outlet, Setting { priority, revision: @setting(outlet).revision + 1 })
+  _ = @give_order(outlet, Order { priority, revision: @setting(outlet).revision + 1 })
 }
 
 fn State.live(edit self, minutes: Length, conditions: Conditions, is_wiped: Bool = false) {
@@ -165,13 +165,14 @@ test "the count of minutes moves only with a stretch, and by its length" {
 
 test "a setting can't be removed, or saved with any revision but the next" {
   rule = "a setting changes only to its next revision"
-  wrong = Setting { priority: :low, revision: each(0, 1, 3) }
+  wrong = Setting { lasting: :low, revision: each(0, 1, 3) }
   expect rule_broken_by(state => state.settings.put("tv", wrong)) == rule
   expect rule_broken_by(state => state.settings.remove("tv")) == rule
 }
 
 test "an order that repeats a new box's setting saves nothing" {
   var state = State {}
-  expect state.give_order(:tv, Setting { priority: :normal }) == Setting { priority: :normal }
+  expect state.give_order(:tv, Order { priority: :normal, revision: 0 })
+  expect state.setting(:tv) == Setting { lasting: :normal }
   expect state.settings.size() == 0
 }

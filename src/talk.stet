@@ -4,7 +4,7 @@ import tasks
 import server/rules
 import ./access { Tokens }
 import ./feed { Stretch }
-import ./outlets { Outlet, Setting }
+import ./outlets { Order, Outlet }
 import ./protocol { Request }
 import ./queries
 import ./state { database }
@@ -88,8 +88,9 @@ fn run(stretch: Stretch) -> Text {
   })
 }
 
-fn set_priority(outlet: Outlet, order: Setting) -> Text {
-  setting = database.change(rules.no_caller(), (state, _) => state.give_order(outlet, order))
-  verdict = if setting == order { "OK" } else { "ERR stale" }
-  "{verdict} priority={setting.priority.name} revision={setting.revision}"
+fn set_priority(outlet: Outlet, order: Order) -> Text {
+  database.change(rules.no_caller(), (state, _) => {
+    verdict = if state.give_order(outlet, order) { "OK" } else { "ERR stale" }
+    "{verdict} {queries.setting_fields(state, outlet)}{queries.lapse_fields(state, outlet)}"
+  })
 }
