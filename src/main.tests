@@ -822,3 +822,92 @@ test "a timed order that's refused changes nothing" {
     expect ask("STATUS") == status
   })
 }
+
+test "a repeat of a timed order doesn't start its minutes again, even once they're up" {
+  with_server(() => {
+    switch_the_fan_off_for_two_hours()
+    live(20)
+    expect ask("PRIORITY fan off 1 120") == "OK priority=off revision=1 left=100 then=low"
+    for other in ["off 1", "off 1 100", "low 1", "high 1 120"] {
+      expect ask("PRIORITY fan {other}") == "ERR stale priority=off revision=1 left=100 then=low"
+    }
+
+    live(100)
+    expect ask("PRIORITY fan off 1 120") == "OK priority=low revision=1"
+    for other in ["off 1", "low 1", "low 1 120"] {
+      expect ask("PRIORITY fan {other}") == "ERR stale priority=low revision=1"
+    }
+
+    expect status_of("fan") == "fan power=on priority=low revision=1 held=0.0"
+  })
+}
+
+test "a timed order replaces another, whose level never comes back" {
+  minutes = each(30, 100, 200)
+  with_server(() => {
+    switch_the_fan_off_for_two_hours()
+    live(20)
+    setting = "priority=high revision=2 left={minutes} then=low"
+    expect ask("PRIORITY fan high 2 {minutes}") == "OK {setting}"
+    expect ask("PRIORITY fan off 1 120") == "ERR stale {setting}"
+    live(minutes - 1)
+    expect status_of("fan") == "fan power=on priority=high revision=2 held=0.0 left=1 then=low"
+    live(1)
+    expect status_of("fan") == "fan power=on priority=low revision=2 held=0.0"
+  })
+}
+
+test "an order with no end replaces a timed one, and is what the next goes back to" {
+  with_server(() => {
+    switch_the_fan_off_for_two_hours()
+    expect ask("PRIORITY fan off 2") == "OK priority=off revision=2"
+    live(200)
+    expect status_of("fan") == "fan power=on priority=off revision=2 held=0.0"
+    expect ask("PRIORITY fan high 3 1") == "OK priority=high revision=3 left=1 then=off"
+  })
+}
+
+test "a stretch that's repeated or out of turn takes none of an order's minutes" {
+  with_server(() => {
+    switch_the_fan_off_for_two_hours()
+    expect feed("2027-01-06T12:00 10 fan=15") == "OK clock=2027-01-06T12:10"
+    expect feed("2027-01-06T13:00 10") == "ERR turn clock=2027-01-06T12:10"
+    expect status_of("fan").ends_with(" left=120 then=low")
+  })
+}
+
+test "an outlet that was cut under a timed order doesn't wait for its 5% after the lapse" {
+  with_server(() => {
+    _ = ask("PRIORITY tv high 1 30")
+    _ = feed("2027-01-06T12:00 19 tv=500")
+    live(20, "tv=1")
+    expect ask("CUTOFFS tv").starts_with(
+      "OK count=1\n2027-01-06T12:18 cause=reserve back=2027-01-06T12:30 priority=high "
+    )
+  })
+}
+
+test "a timed order and its copy that race a stretch hold for their minutes once" {
+  with_server(() => {
+    replies = simulate(only: [], () => tasks.map_index(3, i => {
+      if i == 1 {
+        feed("2027-01-06T18:00 2 tv=30")
+      } else {
+        ask("PRIORITY tv off 1 4", client: "agent-{i}")
+      }
+    }))
+
+    expect replies.all(reply => reply.starts_with("OK "))
+    live(10, "tv=30")
+    expect ask("HISTORY").contains(" minutes=12 solar=0.0 used=4.0 unmet=2.0 ")
+  })
+}
+
+test "whatever fails in a stretch that an order lapses in, it lapses in the same minute" {
+  with_server(() => {
+    switch_the_fan_off_for_two_hours()
+    _ = simulate(() => feed("2027-01-06T12:10 300 fan=15", client: "first"))
+    expect feed("2027-01-06T12:10 300 fan=15", client: "retry") == "OK clock=2027-01-06T17:10"
+    expect ask("CUTOFFS fan") == afternoon_cutoffs()
+  })
+}

@@ -37,5 +37,7 @@ test "a stretch lasts from a minute to a day, and ends by the year 9999" {
 
 test "no datagram makes the parser panic" (datagram: List<u8>, words: List<Text>) {
   _ = open_envelope(datagram)
-  _ = parse_line("{each("", "RUN 2027-01-06T18:00", "PRIORITY tv low")} {words.join(" ")}")
+  _ = parse_line(
+    "{each("", "RUN 2027-01-06T18:00", "PRIORITY tv low", "PRIORITY tv low 1")} {words.join(" ")}"
+  )
 }

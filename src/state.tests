@@ -8,8 +8,8 @@ type Length = Int where 1 <= it <= 240
 type Watts = Int where 0 <= it <= 120
 type Action = order(Outlet, Priority) | live(Length, is_sunny: Bool, PerOutlet<Watts>)
 
-fn State.order(edit self, outlet: Outlet, priority: Priority) {
-  _ = @give_order(outlet, Order { priority, revision: @setting(outlet).revision + 1 })
+fn State.order(edit self, outlet: Outlet, priority: Priority, term: outlets.Term? = none) {
+  expect @give_order(outlet, Order { priority, revision: @setting(outlet).revision + 1, term })
 }
 
 fn State.live(edit self, minutes: Length, conditions: Conditions, is_wiped: Bool = false) {
@@ -59,6 +59,53 @@ test "the records are just the cutoffs and restarts that a watcher sees" (action
     )
     expect recorded == seen[index]
     expect days.sum(((_, day)) => day.cutoffs[index]) == seen[index].size
+  }
+}
+
+type Event =
+  | lasting(Outlet, Priority)
+  | timed(Outlet, Priority, Length)
+  | live(Length, PerOutlet<Watts>)
+
+// The model's box is given no timed orders. It's fed a minute at a time, and an agent with a
+// stopwatch for each outlet puts its priority back by hand.
+test "a lapse is like an agent putting the priority back in that minute" (events: [Event; 12]) {
+  var state = State {}, model = State {}
+  var usual = per_outlet(outlet => outlet.first_priority), stopwatches: PerOutlet<Int> = [0; 6]
+  for event in events {
+    match event {
+      :lasting(outlet, priority) => {
+        state.order(outlet, priority)
+        model.order(outlet, priority)
+        usual[Int(outlet)] = priority
+        stopwatches[Int(outlet)] = 0
+      }
+      :timed(outlet, priority, minutes) => {
+        state.order(outlet, priority, minutes)
+        model.order(outlet, priority)
+        stopwatches[Int(outlet)] = minutes
+      }
+      :live(minutes, watts) => {
+        demands = per_outlet<units.Demand>(outlet => watts[Int(outlet)] * watt / 10)
+        state.live(minutes, Conditions { sunshine: 0, demands })
+        for _ in 0..minutes {
+          model.live(1, Conditions { sunshine: 0, demands })
+          for index, outlet in Outlet.all {
+            if stopwatches[index] == 1 { model.order(outlet, usual[index]) }
+            if stopwatches[index] > 0 { stopwatches[index] -= 1 }
+          }
+        }
+      }
+    }
+
+    expect state.priorities() == model.priorities() and state.controller == model.controller
+    for index, outlet in Outlet.all {
+      left = stopwatches[index]
+      expect queries.lapse_fields(state, outlet)
+        == if left > 0 { " left={left} then={usual[index].name}" } else { "" }
+      expect state.cutoffs.latest(outlet, last_minute, 1000)
+        == model.cutoffs.latest(outlet, last_minute, 1000)
+    }
   }
 }
 
