@@ -66,6 +66,8 @@ pub Setting is store.Row { lasting as "priority" }
 
 // The priority that's in force for the next minute.
 pub fn Setting.priority(self, now: MinutesRun) -> Priority {
+  claim if @timed is none { result == @lasting }
+
   if @timed is some(timed) and now < timed.until { timed.priority } else { @lasting }
 }
 
@@ -110,4 +112,33 @@ pub spec fn Setting.has_obeyed(self, before: Setting, order: Order, given: Int) 
     } else {
       @lasting == order.priority and @timed is none
     }
+}
+
+// An order, and how many minutes had been run when it arrived.
+pub data Arrival { order: Order, at: MinutesRun }
+
+// **No more say.** Once a timed order's minutes are up, the outlet's priority is what it would be
+// if that order had only used up a revision, whatever orders came since. Only the prover runs this.
+pub fn a_lapsed_order_has_no_say(
+  edit setting: Setting,
+  priority: Priority,
+  term: Term,
+  given: MinutesRun,
+  since: [Arrival],
+  now: MinutesRun,
+) -> Bool {
+  require now - given >= term
+  claim result
+
+  var without = Setting { ..setting, revision: setting.revision + 1, timed: none }
+  _ = setting.obey(Order { priority, revision: without.revision, term }, given)
+  for arrival in since {
+    invariant setting.lasting == without.lasting and setting.revision == without.revision
+    invariant setting.priority(now) == without.priority(now)
+
+    _ = setting.obey(arrival.order, arrival.at)
+    _ = without.obey(arrival.order, arrival.at)
+  }
+
+  setting.priority(now) == without.priority(now)
 }

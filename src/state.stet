@@ -7,7 +7,7 @@ import ./cutoffs { CutoffLog }
 import ./feed { Stretch }
 import ./health
 import ./history { History }
-import ./outlets { Order, Outlet, per_outlet, PerOutlet, Priority, Setting }
+import ./outlets { Order, Outlet, per_outlet, PerOutlet, Priority, Setting, Term }
 
 pub type State {
   pub readonly controller: Controller = Controller(),
@@ -162,6 +162,35 @@ pub fn State.run(edit self, stretch: Stretch) -> Bool {
 
   @latest_stretch = stretch
   true
+}
+
+// **On time.** A timed order holds until its minutes have been run, and then the outlet has its
+// lasting priority again, however the feed splits, repeats or reorders its stretches. Only the
+// prover runs this.
+pub fn an_order_lapses_on_time(
+  edit state: State,
+  outlet: Outlet,
+  priority: Priority,
+  term: Term,
+  stretches: [Stretch],
+) -> Bool {
+  claim result
+
+  was = state.setting(outlet)
+  _ = state.give_order(outlet, Order { priority, revision: was.revision + 1, term })
+
+  spec ordered = state
+  var elapsed = 0
+  for stretch in stretches {
+    invariant identical(state.settings, ordered.settings)
+    invariant state.minutes_run == ordered.minutes_run + elapsed
+
+    clock = state.clock() else stretch.start
+    _ = state.run(stretch)
+    elapsed += (state.clock() else clock) - clock
+  }
+
+  state.priority(outlet) == if elapsed < term { priority } else { was.lasting }
 }
 
 fn State.run_minute(
