@@ -64,11 +64,15 @@ Times are local, as in `2027-01-06T18:00`, and dates are as in `2027-01-06`. Pow
 |-|-|
 | `STATUS` | Shows the clock, the battery, the reserve, and each outlet's power, priority and revision |
 | `OUTLOOK` | Shows the figures behind STATUS's reserve, as in `OK night=22.0 morning=3.3 this_morning=3.3 counted=90.0 reserve=3.3` |
-| `PRIORITY OUTLET LEVEL REVISION` | Sets a priority, from the next minute that's run. REVISION is the outlet's present one plus 1 |
+| `PRIORITY OUTLET LEVEL REVISION [MINUTES]` | Sets a priority, from the next minute that's run. REVISION is the outlet's present one plus 1. Without MINUTES, the order has no end |
 | `WHY OUTLET [TIME]` | Explains the latest cutoff up to that time, and any dust or wear that had shown by then. If there was none, the reply is `OK cause=none` |
 | `CUTOFFS OUTLET [TIME]` | Lists up to six cutoffs with their readings, newest first, or as many as fit in the datagram |
 | `HISTORY [DATE]` | Lists up to seven days, newest first |
 | `HEALTH [DATE]` | Calls the panel `good`, `dusty` or `unknown`, and the battery `good`, `worn` or `unknown`, with the evidence |
+
+With MINUTES, from 1 to 1,440, a PRIORITY holds for that many of the minutes that are run, whether or not the outlet asks for power. Then it lapses, even in the middle of a RUN, and the outlet goes back to its last priority that had no end. The revision stays as it is. A newer order for the outlet replaces a timed one. While a priority is timed, its line of STATUS and the replies to PRIORITY end with the minutes still to run, and the priority that follows:
+
+    fan power=cut priority=off revision=1 held=0.0 left=120 then=low
 
 If a list goes on, its first line has `next=`, which is the TIME or DATE to ask for next. These are lines of CUTOFFS, HISTORY and HEALTH:
 
@@ -105,10 +109,14 @@ For any sunshine, usage and priorities:
 - A cutoff is added to the record in just the minute that the outlet goes off, under that outlet and minute. Every figure of its reading is that minute's, and its cause agrees with them.
 - No request changes or removes the record of a cutoff, or the evidence that was saved with it. An outlet that's off has exactly one cutoff with no restart, and any other has none.
 
+**Timed orders**
+- Unless a newer order replaces it, a timed order holds for exactly its minutes, and then the outlet has its last priority that had no end. That's so however the feed splits, repeats or reorders its RUNs.
+- Once its minutes are up, the outlet's priority is what it would be if that order had only used up a revision, whatever orders came since.
+
 **Requests**
-- A RUN that starts at the box's clock is accepted, and runs each of its minutes once, with its conditions and the saved priorities. A PRIORITY with the next revision is saved, and changes nothing else. Any other RUN or PRIORITY, whether repeated, late or early, leaves all of the saved data as it was.
+- A RUN that starts at the box's clock is accepted, and runs each of its minutes once, with its conditions and the priorities in force in that minute. A PRIORITY with the next revision is saved, and changes nothing else. Any other RUN or PRIORITY, whether repeated, late or early, leaves all of the saved data as it was.
 - A wipe cleans the panel, and changes nothing else in the box.
-- No request sets the clock back, skips a minute or a revision, or changes the box or its records without running the next minutes.
+- No request sets the clock back, skips a minute or a revision, miscounts the minutes that are run, or changes the box or its records without running the next minutes.
 - The saved data is read or changed only for a RUN whose token matched the feed's, or another command whose token matched the support tools'. What anyone else is told doesn't depend on it.
 
 ### Where the proofs stop
@@ -118,13 +126,14 @@ For any sunshine, usage and priorities:
 - The reserve is proved to match the past nights, mornings and days. A night or a morning that needs more, or a duller day, can still lose a lamp.
 
 ## What's checked or tested
-Five rules are checked at every change as well as proved, and nothing is saved if one is broken. They're those above about the record of a cutoff, cutoffs with no restart, the clock, changes between one RUN and the next, and revisions.
+Six rules are checked at every change as well as proved, and nothing is saved if one is broken. They're those above about the record of a cutoff, cutoffs with no restart, the clock, the count of minutes that orders are timed by, changes between one RUN and the next, and revisions.
 
 The rest is only tested:
 - that a reserve that's whole at dusk lasts the usual lights until dawn, that the morning's lamp is kept, and what a new box assumes
 - that a page of cutoffs has as many as fit
 - what the panel gives, and how fast dust gathers and the battery ages
 - the time at which a cutoff's power came back
+- the `left=` and `then=` of replies, and that STATUS and WHY go by the priority in force
 - the histories, the evidence of dust and wear, and that WHY uses the evidence that there was at the cutoff
 - that confirmed changes survive crashes and power failures, and that requests can arrive at the same time
 - reading the tokens at startup and refusing unfit or equal ones, and that other users of the machine can't read the data

@@ -90,6 +90,18 @@ try:
             feed(10, " ".join(f"{outlet}=500" for outlet in OUTLETS))
     everything()
 
+    # The longest orders outlast a kill, and lapse with their last minute.
+    timed = [outlet for outlet in OUTLETS if outlet != "tv"]
+    for outlet in timed:
+        assert ask(f"PRIORITY {outlet} off 1 1440").startswith("OK priority=off revision=1 left=1440 ")
+    feed(1439, " ".join(f"{outlet}=500" for outlet in OUTLETS))
+    box.kill()
+    box.wait()
+    box = start()
+    assert ask("STATUS").count(" left=1 then=") == len(timed)
+    feed(1)
+    assert "priority=off" not in ask("STATUS") and "left=" not in ask("STATUS")
+
     assert ask("STATUS".ljust(1200 - len(SUPPORT) - 14)).startswith("OK ")
 
     with ThreadPoolExecutor(90) as agents:
