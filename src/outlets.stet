@@ -134,6 +134,8 @@ pub fn a_lapsed_order_has_no_say(
   _ = setting.obey(Order { priority, revision: without.revision, term }, given)
   for arrival in since {
     invariant setting.lasting == without.lasting and setting.revision == without.revision
+
+    // A newer order replaces the timed one, and any other changes neither setting.
     invariant setting.priority(now) == without.priority(now)
 
     _ = setting.obey(arrival.order, arrival.at)

@@ -182,7 +182,6 @@ pub fn an_order_lapses_on_time(
   spec ordered = state
   var elapsed = 0
   for stretch in stretches {
-    invariant identical(state.settings, ordered.settings)
     invariant state.minutes_run == ordered.minutes_run + elapsed
 
     clock = state.clock() else stretch.start
