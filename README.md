@@ -98,41 +98,47 @@ For any sunshine, usage and priorities:
 - The battery never goes below a fifth of its capacity, and whatever the outlets get comes out of it or the panel.
 - A minute in which an optional outlet runs ends with the lighting reserve whole, or the battery full.
 - The reserve and `held` follow from `night`, `morning`, `this_morning` and `counted` as described above.
-- `night` is what the lamps asked for from this hour until dawn, on the second highest of the seven nights that the box remembers, plus a tenth. What they've already asked for tonight is taken off, hour by hour. By day it covers the whole night. What higher priorities need, before the sun comes off their `held`, is worked out in the same way, for lamps too. So are `this_morning` and, with nothing taken off, `morning`, from the seven mornings.
+- `night` is what the lamps asked for from this hour until dawn, on the second highest of the seven remembered nights, plus a tenth. What a lamp has already asked for in this hour is taken off its share of the hour. By day, `night` covers the whole night.
+- `this_morning` and `morning` are worked out like `night`, from the seven remembered mornings, and `morning` is always the whole of one. The need behind `held` is worked out like `night` too, for the outlets of a higher priority.
 - `counted` is three quarters of the least that the seven remembered days gave in the time left, taking each hour's sun as evenly spread. It's 0 at night.
-- The box learns from what was asked for between 18:00 and 06:00, and of the lamps until 08:00, whatever was cut or switched off. It learns from all that the panel gave between 06:00 and 18:00. So no order changes `counted` or the reserve, then or later. Each day and each morning replaces the oldest, and a night does if it asked for a lamp.
+- The box learns from what every outlet asks for at night and the lamps ask for in the morning, even if they're off, and from all that the panel gives by day. So no order changes `counted` or the reserve, then or later.
+- Each day and each morning replaces the oldest that's remembered. A night does so only if a lamp was asked for.
 - If an optional outlet last ran in a minute between 08:00 and 18:00, the sun counted on then arrives, and no lamp is used meanwhile, the night begins with its reserve whole or the battery full.
 
 **Cutoffs**
 - An outlet gets all that it asks for unless it's cut, and none runs while a more important one is refused.
-- In every minute that an outlet is off, it has been switched off, or there's too little energy for it, or a more important one is being refused. One that's switched off or has too little doesn't run. Too little includes the 5% that a restart waits for, unless the outlet has a new priority or is a lamp at 18:00.
+- An outlet is off only while it's switched off, or energy is short, or a more important one is being refused. It never runs in those cases.
+- Energy is short if there's too little for the outlet together with all others of its rank or higher, even those that are cut. So a small radio goes off with the television.
+- For an outlet that's cut, energy stays short until there's 5% of the battery to spare, or the battery would be left full. That wait is waived for a lamp at 18:00, and for an outlet whose priority isn't the one that it was cut under.
 - A cutoff is added to the record in just the minute that the outlet goes off, under that outlet and minute. Every figure of its reading is that minute's, and its cause agrees with them.
-- No request changes or removes the record of a cutoff, or the evidence that was saved with it. An outlet that's off has exactly one cutoff with no restart, and any other has none.
+- No request changes or removes the record of a cutoff, or the evidence that was saved with it.
+- An outlet that's on has as many restarts on record as cutoffs, and one that's off has one fewer. That each restart is shown with the right cutoff and time is only tested.
 
 **Timed orders**
 - Unless a newer order replaces it, a timed order holds for exactly its minutes, and then the outlet has its last priority that had no end. That's so however the feed splits, repeats or reorders its RUNs.
-- Once its minutes are up, the outlet's priority is what it would be if that order had only used up a revision, whatever orders came since.
+- Once its minutes are up, a timed order's level has no more say over the outlet's priority, whatever orders came since. If it replaced an earlier timed order, that one doesn't resume, even if it had minutes left.
 
 **Requests**
-- A RUN that starts at the box's clock is accepted, and runs each of its minutes once, with its conditions and the priorities in force in that minute. A PRIORITY with the next revision is saved, and changes nothing else. Any other RUN or PRIORITY, whether repeated, late or early, leaves all of the saved data as it was.
-- A wipe cleans the panel, and changes nothing else in the box.
-- No request sets the clock back, skips a minute or a revision, miscounts the minutes that are run, or changes the box or its records without running the next minutes.
+- The first RUN is accepted, and so is any that starts at the box's clock. Each of its minutes is run once, with its sun and usage, and the priorities in force in that minute.
+- A PRIORITY with the next revision is saved, and changes nothing else.
+- Any other RUN or PRIORITY, whether repeated, late or early, leaves all of the saved data as it was.
+- A wipe cleans the panel, and changes nothing else in the box. That it comes before its RUN's first minute is only tested.
+- No request sets the clock back, skips a minute or a revision, or miscounts the minutes that are run. Only a RUN of the next minutes changes the battery, what the box has learned, or its records.
 - The saved data is read or changed only for a RUN whose token matched the feed's, or another command whose token matched the support tools'. What anyone else is told doesn't depend on it.
 
 ### Where the proofs stop
-- They begin at a request that has been parsed, and end at the saved data. Parsing, finding the rows for a query, and the wording and figures of replies are only tested. So is the hand-over of a request to `State.run` or `State.give_order`.
-- They take the store's tables on trust, and say nothing of how long a reply takes.
+- They cover who may make a request, and what it does to the saved data. Reading a request and passing it on to those rules is only tested. So is what a reply says, including which records it lists.
+- They take the store on trust, and say nothing of how long a reply takes.
 - They're about requests that finish, and don't rule out a panic. One that panics saves nothing.
-- The reserve is proved to match the past nights, mornings and days. A night or a morning that needs more, or a duller day, can still lose a lamp.
+- **It isn't proved that the lights last,** only that the reserve matches what the box remembers. A lamp can still go dark if the day was duller, if a lamp was used by day, or if the lights need more or come on later than usual. Each hour's share of the reserve is given up when that hour ends, even if it wasn't used.
 
 ## What's checked or tested
-Six rules are checked at every change as well as proved, and nothing is saved if one is broken. They're those above about the record of a cutoff, cutoffs with no restart, the clock, the count of minutes that orders are timed by, changes between one RUN and the next, and revisions.
+Six of the proved rules are also checked at every change, and nothing is saved if one is broken. They are that a cutoff's record never changes, that the restarts add up, that the clock never goes back, that each minute is counted once, that only the next RUN changes the battery and the records, and that no revision is skipped.
 
 The rest is only tested:
-- that a reserve that's whole at dusk lasts the usual lights until dawn, that the morning's lamp is kept, and what a new box assumes
+- that a reserve that's whole at dusk lasts the usual lights, at their usual hours, until dawn, that the morning's lamp is kept, and what a new box assumes
 - that a page of cutoffs has as many as fit
 - what the panel gives, and how fast dust gathers and the battery ages
-- the time at which a cutoff's power came back
 - the `left=` and `then=` of replies, and that STATUS and WHY go by the priority in force
 - the histories, the evidence of dust and wear, and that WHY uses the evidence that there was at the cutoff
 - that confirmed changes survive crashes and power failures, and that requests can arrive at the same time
