@@ -911,3 +911,44 @@ test "whatever fails in a stretch that an order lapses in, it lapses in the same
     expect ask("CUTOFFS fan") == afternoon_cutoffs()
   })
 }
+
+// ## Lights that last
+
+// Each day is from 06:00 to 06:00, and is sunny until dusk. The lamp usually takes 20 Wh.
+fn live_sunny_days(days: Int, in_evening: Str = "lamp1=5", minutes: Int = 240) {
+  for _ in 0..days {
+    live(720, "sun=400")
+    live(minutes, in_evening)
+    live(720 - minutes)
+  }
+}
+
+// Ends at 2027-01-13T18:00.
+fn live_until_the_eighth_dusk(in_evening: Str = "lamp1=5") {
+  live_sunny_days(7, in_evening)
+  live(720, "sun=400")
+}
+
+test "the usual lights last when they come on an hour late" {
+  with_server(() => {
+    live_until_the_eighth_dusk()
+    live(60, "tv=50")
+    outlook = ask("OUTLOOK")
+    live(240, "lamp1=5 tv=50")
+    expect ask("CUTOFFS lamp1") == "OK count=0"
+    expect outlook.starts_with("OK night=22.0 ")
+    expect ask("CUTOFFS tv") == """
+      OK count=1
+      2027-01-13T21:25 cause=reserve back=no priority=normal demand=50.0 load=55.0 solar=0.0 charge=56.9 capacity=239.8 floor=48.0 reserve=8.7 held=0.0
+      """
+  })
+}
+
+test "unused light is kept until 06:00, and using more early takes nothing from the later hours" {
+  (minutes, fields, night) = each((719, "", "22.0"), (60, "lamp2=20", "16.5"))
+  with_server(() => {
+    live_until_the_eighth_dusk()
+    live(minutes, fields)
+    expect ask("OUTLOOK").starts_with("OK night={night} ")
+  })
+}
