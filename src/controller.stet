@@ -414,6 +414,44 @@ pub fn counted_sun_refills_the_reserve(
     or box.battery.charge == box.battery.capacity
 }
 
+// **The lights last.** If the reserve is whole at dusk and the lamps share a priority that isn't
+// `off`, they get all that they ask for, at any hours, until that comes to more than a usual
+// night's `light`. The battery has to be able to hold that much above its floor. Only the prover
+// runs this.
+pub fn a_usual_nights_light_lasts(
+  edit box: Controller,
+  dusk: Minute,
+  light: Energy,
+  night: [Given],
+) -> Bool {
+  require dusk % (24 * 60) == 18 * 60 and night.size <= 12 * 60
+  require 5 * (box.battery.charge - box.lighting_reserve(dusk)) >= box.battery.capacity
+  proved require box.habits.is_usual_light(light) and box.habits.light_tonight() == 0
+  claim result
+
+  var asked = 0
+  for elapsed, given in night {
+    invariant if elapsed < 12 * 60 {
+      box.habits.is_usual_light(light) and box.habits.light_tonight() == asked
+    }
+
+    invariant asked >= 0 and 5 * (box.battery.charge - (light - asked)) >= box.battery.capacity
+    invariant if elapsed > 0 { not box.is_cut(:lamp1) and not box.is_cut(:lamp2) }
+
+    if given.priorities[0] != given.priorities[1] or given.priorities[0] is :off { return true }
+    demands = given.conditions.demands
+    asked += demands[0] + demands[1]
+    if asked > light { return true }
+
+    if given.is_wiped { box.wipe_panel() }
+    step = box.step(dusk + elapsed, given.conditions, given.priorities)
+    if step.delivered[0] < demands[0] or step.delivered[1] < demands[1] { return false }
+    if 5 * light > 4 * box.battery.capacity { return true }
+  }
+
+  true
+}
+
 fn switching(situation: Situation, outlet: Outlet) -> Switching? {
   match situation.verdict(outlet) {
     :on if situation.socket(outlet).cut_under is not none => some(:restored)

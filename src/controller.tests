@@ -143,6 +143,43 @@ test "a reserve that's whole at dusk lasts the usual lights, whatever happened t
   }
 }
 
+// The hours from dusk in which a lamp is on. Any that would fall after dawn come at dusk instead.
+data LampUse { watts: LampWatts, first_hour: NightHour, hours: Hours }
+
+fn LampUse.demand(self, elapsed: Int, hours_late: Int) -> Demand {
+  is_on = (elapsed / 60 - @first_hour - hours_late).floor_mod(12) < @hours
+  if is_on { @watts * watt } else { 0 }
+}
+
+test "a usual night's light lasts, at whatever hours and from whichever lamp" (
+  lamps: [LampUse; 2],
+  hours_late: [NightHour; 2],
+  is_swapped: Bool,
+  others: [Watts; 4],
+  orders: PerOutlet<Priority>,
+) {
+  var controller = Controller(), priorities = orders
+  for index in 0..2 { priorities[index] = :normal }
+  for _ in 0..7 {
+    for elapsed in 0..12 * 60 {
+      usual = [lamps[0].demand(elapsed, 0), lamps[1].demand(elapsed, 0), 0, 0, 0, 0]
+      controller.habits.observe(dusk + elapsed, usual)
+    }
+  }
+
+  for elapsed in 0..12 * 60 {
+    var demands = per_outlet<Demand>(outlet => if outlet.is_lamp {
+      lamps[Int(outlet)].demand(elapsed, hours_late[Int(outlet)])
+    } else {
+      others[Int(outlet) - 2] * watt
+    })
+
+    if is_swapped { demands.swap(0, 1) }
+    step = controller.step(dusk + elapsed, Conditions { sunshine: 0, demands }, priorities)
+    expect step.delivered[..2] == demands[..2]
+  }
+}
+
 test "a television that's on all through a dull day leaves the evening's lamps their share" {
   var controller = Controller()
   television = Conditions { sunshine: 0, demands: [0, 0, 0, 0, 60 * watt, 0] }

@@ -51,6 +51,9 @@ spec fn still_to_come(
   }))
 }
 
+// All that both lamps asked for.
+spec fn light_of(night: Night) -> Int { night.hours.sum(hour => hour[0] + hour[1]) }
+
 pub const lamps: PerOutlet<Bool> = per_outlet(outlet => outlet.is_lamp)
 
 // The oldest night comes first.
@@ -144,6 +147,13 @@ pub spec fn Habits.is_usual_need(
     and @nights.count(night => with_a_tenth(still_to_come(night, counted, from, @tonight)) < kept)
       < 6
 }
+
+// Whether the lamps asked for at least this much on two of the seven nights.
+pub spec fn Habits.is_usual_light(self, light: Int) -> Bool {
+  @nights.count(night => light_of(night) >= light) >= 2
+}
+
+pub spec fn Habits.light_tonight(self) -> Int { light_of(@tonight) }
 
 spec fn with_a_tenth(need: Int) -> Int { need * 11 / 10 }
 
