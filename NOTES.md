@@ -3,6 +3,7 @@
 ## Open questions
 - **What follows a timed order that was given during another?** Here the newer one replaces the older, and the outlet then goes back to its last priority that had no end. Going back to the older one's level for good would break rule 10. The older one doesn't resume for any minutes that it had left either, so an agent can shorten an order by giving it again.
 - **Is a repeat of a timed order still `OK` once it has lapsed?** Here it is, with the present setting, as in `OK priority=low revision=1` for `PRIORITY fan off 1 120`. An agent who was told `stale` might give the order a second time.
+- **Should a lamp's `held` give way when the lights are used at other hours, or from the other lamp?** Here it doesn't, since `held` goes by the hour. That's an exception to rule 12 if the lamps have different priorities. Say that lamp1 is `high` and usually takes 5 W from 18:00 to 22:00, and tonight lamp2 does so instead. Once the television has used all but the reserve, lamp2 is cut, to keep that for lamp1.
 
 ## Rules that must always hold
 1. Nothing but a lamp uses the energy that's kept for my lights.
@@ -16,6 +17,7 @@
 9. If an optional outlet last ran in a minute between 08:00 and 18:00, the sun counted on then arrives, and no lamp is used meanwhile, my night begins with its reserve whole or the battery full.
 10. Once a timed order's minutes are up, it has no more say over my outlet's priority.
 11. An order lapses in the same minute however the feed splits the time into RUNs.
+12. If my reserve is whole at dusk, optional outlets never leave my lamps short of a usual night's light, whatever hours I use it.
 
 ## Other rules
 - A new box has a full battery and a clean panel. The phone is `high`, the fan `low` and the rest `normal`.

@@ -38,7 +38,7 @@ Those come from what the box has learned:
 
 | | What it is |
 |-|-|
-| `night` | what the lamps usually need from now until 06:00, or by day from 18:00 to 06:00 |
+| `night` | what the lamps usually need from now until 06:00, or by day from 18:00 to 06:00. Light that hasn't been used in its usual hours stays in it until 06:00 |
 | `morning` | what they usually need from 06:00 to 08:00 |
 | `this_morning` | what's still to come of that today. Outside those hours it's 0 |
 | `counted` | three quarters of the least that the panel gave from the end of this minute until 18:00, on any of the last seven days. The present hour counts by its minutes left. At night it's 0 |
@@ -98,8 +98,10 @@ For any sunshine, usage and priorities:
 - The battery never goes below a fifth of its capacity, and whatever the outlets get comes out of it or the panel.
 - A minute in which an optional outlet runs ends with the lighting reserve whole, or the battery full.
 - The reserve and `held` follow from `night`, `morning`, `this_morning` and `counted` as described above.
-- `night` is what the lamps asked for from this hour until dawn, on the second highest of the seven remembered nights, plus a tenth. What a lamp has already asked for in this hour is taken off its share of the hour. By day, `night` covers the whole night.
-- `this_morning` and `morning` are worked out like `night`, from the seven remembered mornings, and `morning` is always the whole of one. The need behind `held` is worked out like `night` too, for the outlets of a higher priority.
+- If the reserve is whole at dusk, and the lamps share a priority that isn't `off`, they get all that they ask for until that comes to more than a usual night's light. That's so at any hours, and whatever the optional outlets do, as long as the battery can hold that much above its floor. A usual night is the second highest of the seven.
+- A remembered night's need *by the hour* is what was asked for from this hour until dawn. What an outlet has already asked for in this hour is taken off its share of the hour. By day, it covers the whole night.
+- For `night`, each remembered night counts as the larger of the lamps' need by the hour, and all that they asked for on that night less all that they've asked for tonight. `night` is the second highest of those seven, plus a tenth.
+- The need behind `held` goes just by the hour, for the outlets of a higher priority. So do `this_morning` and `morning`, from the seven remembered mornings, and `morning` is always the whole of one. Each is the second highest of seven, plus a tenth.
 - `counted` is three quarters of the least that the seven remembered days gave in the time left, taking each hour's sun as evenly spread. It's 0 at night.
 - The box learns from what every outlet asks for at night and the lamps ask for in the morning, even if they're off, and from all that the panel gives by day. So no order changes `counted` or the reserve, then or later.
 - Each day and each morning replaces the oldest that's remembered. A night does so only if a lamp was asked for.
@@ -130,13 +132,13 @@ For any sunshine, usage and priorities:
 - They cover who may make a request, and what it does to the saved data. Reading a request and passing it on to those rules is only tested. So is what a reply says, including which records it lists.
 - They take the store on trust, and say nothing of how long a reply takes.
 - They're about requests that finish, and don't rule out a panic. One that panics saves nothing.
-- **It isn't proved that the lights last,** only that the reserve matches what the box remembers. A lamp can still go dark if the day was duller, if a lamp was used by day, or if the lights need more or come on later than usual. Each hour's share of the reserve is given up when that hour ends, even if it wasn't used.
+- **The lights are proved to last only for a usual night that begins with its reserve.** A lamp can still go dark if the day was duller, if a lamp was used by day, if the lights need more than usual, or if energy is `held` for the other lamp. In the morning, each hour's share of the reserve is given up when that hour ends, even if it wasn't used.
 
 ## What's checked or tested
 Six of the proved rules are also checked at every change, and nothing is saved if one is broken. They are that a cutoff's record never changes, that the restarts add up, that the clock never goes back, that each minute is counted once, that only the next RUN changes the battery and the records, and that no revision is skipped.
 
 The rest is only tested:
-- that a reserve that's whole at dusk lasts the usual lights, at their usual hours, until dawn, that the morning's lamp is kept, and what a new box assumes
+- that the usual lights last at their usual hours if the lamps have different priorities, that the morning's lamp is kept, and what a new box assumes
 - that a page of cutoffs has as many as fit
 - what the panel gives, and how fast dust gathers and the battery ages
 - the `left=` and `then=` of replies, and that STATUS and WHY go by the priority in force

@@ -74,18 +74,13 @@ fn first_hour_to_cover(minute: Minute) -> NightHour { calendar.night_hour(minute
 // This takes no priorities, so no order can change it, not even one that switches a lamp off.
 pub fn Controller.outlook(self, minute: Minute) -> Outlook {
   // `night` is what both lamps usually need in the dark that's still to come.
-  claim @habits.is_usual_need(
-    result.night,
-    per_outlet(outlet => outlet is :lamp1 | :lamp2),
-    dark_hours_gone(minute),
-  )
-
+  claim @habits.is_usual_lighting_need(result.night, dark_hours_gone(minute))
   claim @mornings.is_usual_whole(result.morning)
   claim @mornings.is_usual_rest(result.this_morning, minute)
   claim @sun.is_counted(result.counted, minute)
 
   Outlook {
-    night: @habits.need(habits.lamps, first_hour_to_cover(minute)),
+    night: @habits.lighting_need(first_hour_to_cover(minute)),
     morning: @mornings.whole_need(),
     this_morning: @mornings.need_left(minute),
     counted: @sun.counted(minute),
@@ -429,6 +424,7 @@ pub fn a_usual_nights_light_lasts(
   proved require box.habits.is_usual_light(light) and box.habits.light_tonight() == 0
   claim result
 
+  proof reserve_has_the_unused_light(box, dusk, light)
   var asked = 0
   for elapsed, given in night {
     invariant if elapsed < 12 * 60 {
@@ -444,12 +440,37 @@ pub fn a_usual_nights_light_lasts(
     if asked > light { return true }
 
     if given.is_wiped { box.wipe_panel() }
-    step = box.step(dusk + elapsed, given.conditions, given.priorities)
+    minute: Minute = dusk + elapsed
+    spec before = box
+    proof reserve_has_the_unused_light(box, minute, light)
+    proof equal_lamps_hold_nothing(box, minute, given.priorities)
+    prove not box.is_short_for(:lamp1, minute, given.conditions, given.priorities)
+    prove not box.is_short_for(:lamp2, minute, given.conditions, given.priorities)
+    step = box.step(minute, given.conditions, given.priorities)
+    prove not box.is_cut(:lamp1) and not box.is_cut(:lamp2)
+    proof habits.light_adds_up(box.habits, before.habits, minute, demands)
     if step.delivered[0] < demands[0] or step.delivered[1] < demands[1] { return false }
     if 5 * light > 4 * box.battery.capacity { return true }
   }
 
   true
+}
+
+proof fn reserve_has_the_unused_light(box: Controller, minute: Minute, light: Int) {
+  require box.habits.is_usual_light(light) and not (6 <= minute / 60 % 24 < 18)
+  claim box.lighting_reserve(minute) >= light - box.habits.light_tonight()
+
+  habits.unused_light_is_kept(box.habits, box.outlook(minute).night, dark_hours_gone(minute), light)
+}
+
+proof fn equal_lamps_hold_nothing(
+  box: Controller,
+  minute: Minute,
+  priorities: PerOutlet<Priority>,
+) {
+  require priorities[0] == priorities[1]
+  claim box.held_from(:lamp1, minute, priorities) == 0
+  claim box.held_from(:lamp2, minute, priorities) == 0
 }
 
 fn switching(situation: Situation, outlet: Outlet) -> Switching? {

@@ -52,6 +52,12 @@ spec fn still_to_come(
 }
 
 // All that both lamps asked for.
+fn Night.light(self) -> Energy {
+  claim result == light_of(self)
+
+  @hours.sum(hour => hour[Int(Outlet.lamp1)] + hour[Int(Outlet.lamp2)])
+}
+
 spec fn light_of(night: Night) -> Int { night.hours.sum(hour => hour[0] + hour[1]) }
 
 pub const lamps: PerOutlet<Bool> = per_outlet(outlet => outlet.is_lamp)
@@ -128,6 +134,23 @@ pub fn Habits.need(self, counted: PerOutlet<Bool>, from: NightHour) -> Energy {
   usual_need(needs)
 }
 
+// The same for the lamps, whose light stays reserved if it wasn't used in its usual hours.
+pub fn Habits.lighting_need(self, from: NightHour) -> Energy {
+  claim @is_usual_lighting_need(result, from)
+
+  asked_tonight = @tonight.light()
+  var needs: [Energy; nights_remembered] = [0; nights_remembered]
+  for index, night in @nights {
+    needs[index] = max(night.need(lamps, from, @tonight), night.light() - asked_tonight)
+  }
+
+  prove every index in 0..nights_remembered {
+    needs[index] == light_to_come(@nights[index], from, @tonight)
+  }
+
+  usual_need(needs)
+}
+
 // The second highest of a week's needs, plus a tenth.
 pub fn usual_need(needs: [Energy; nights_remembered]) -> Energy {
   usual = second_highest(needs)
@@ -146,6 +169,18 @@ pub spec fn Habits.is_usual_need(
   @nights.count(night => with_a_tenth(still_to_come(night, counted, from, @tonight)) <= kept) >= 6
     and @nights.count(night => with_a_tenth(still_to_come(night, counted, from, @tonight)) < kept)
       < 6
+}
+
+// The same for the lamps, whose need on each night is `light_to_come`.
+pub spec fn Habits.is_usual_lighting_need(self, kept: Int, from: NightHour) -> Bool {
+  opaque
+  @nights.count(night => with_a_tenth(light_to_come(night, from, @tonight)) <= kept) >= 6
+    and @nights.count(night => with_a_tenth(light_to_come(night, from, @tonight)) < kept) < 6
+}
+
+spec fn light_to_come(night: Night, from: NightHour, tonight: Night) -> Int {
+  by_the_hour = still_to_come(night, per_outlet(outlet => outlet is :lamp1 | :lamp2), from, tonight)
+  max(by_the_hour, light_of(night) - light_of(tonight))
 }
 
 // Whether the lamps asked for at least this much on two of the seven nights.
@@ -169,4 +204,39 @@ fn second_highest(needs: [Energy; nights_remembered]) -> Energy {
   }
 
   second
+}
+
+// ## Lemmas for the proof that the lights last
+
+pub proof fn unused_light_is_kept(habits: Habits, kept: Int, from: NightHour, light: Int) {
+  require habits.is_usual_lighting_need(kept, from) and habits.is_usual_light(light)
+  claim kept >= light - habits.light_tonight()
+
+  prove every night in habits.nights {
+    with_a_tenth(light_to_come(night, from, habits.tonight))
+      >= light_of(night) - habits.light_tonight()
+  }
+}
+
+pub proof fn light_adds_up(
+  after: Habits,
+  before: Habits,
+  minute: Minute,
+  demands: PerOutlet<Demand>,
+) {
+  require after.has_learned(before, minute, demands)
+  claim if minute % (24 * 60) < 5 * 60 + 59 or minute % (24 * 60) >= 18 * 60 {
+    after.nights == before.nights
+      and after.light_tonight() == before.light_tonight() + demands[0] + demands[1]
+  }
+}
+
+pub proof fn no_outlets_need_nothing(
+  habits: Habits,
+  kept: Int,
+  counted: PerOutlet<Bool>,
+  from: NightHour,
+) {
+  require habits.is_usual_need(kept, counted, from)
+  claim if not counted.has(true) { kept == 0 }
 }

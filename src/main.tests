@@ -241,10 +241,10 @@ test "the status shows what's kept at that hour, and the floor of a battery that
     _ = feed("2027-01-31T00:00 120 sun=1000")
     _ = ask("PRIORITY lamp1 high 1")
 
-    // Four hours of the night are left, and the reserve also has the morning's two. Each need has a
-    // tenth to spare.
+    // Four hours of the night are left. The reserve also has the two since midnight, in which no
+    // lamp was used, and the morning's two. Each need has a tenth to spare.
     expect ask("STATUS") == """
-      OK clock=2027-01-31T02:00 charge=239.3 capacity=239.3 floor=47.9 reserve=19.8
+      OK clock=2027-01-31T02:00 charge=239.3 capacity=239.3 floor=47.9 reserve=26.4
       lamp1 power=on priority=high revision=1 held=0.0
       lamp2 power=on priority=normal revision=0 held=8.8
       phone power=on priority=high revision=0 held=0.0
@@ -779,7 +779,7 @@ test "a television that's raised for a match is cut only after it" {
     if is_raised {
       expect ask("CUTOFFS tv") == """
         OK count=1
-        2027-01-08T20:03 cause=priority back=no priority=normal demand=65.0 load=70.0 solar=0.0 charge=96.4 capacity=239.9 floor=48.0 reserve=26.1 held=22.0
+        2027-01-08T20:01 cause=priority back=no priority=normal demand=65.0 load=70.0 solar=0.0 charge=98.7 capacity=239.9 floor=48.0 reserve=28.5 held=22.0
         """
       expect status_of("tv") == "tv power=cut priority=normal revision=1 held=11.0"
     } else {
