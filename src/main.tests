@@ -952,3 +952,43 @@ test "unused light is kept until 06:00, and using more early takes nothing from 
     expect ask("OUTLOOK").starts_with("OK night={night} ")
   })
 }
+
+// When the outlet came back from its only cutoff, which was at that time.
+fn back_from(outlet: Str, cut_at: Str) -> Text {
+  reply = ask("CUTOFFS {outlet}")
+  expect reply.starts_with("OK count=1\n{cut_at} ")
+  back = reply.words().first_where(word => word.starts_with("back=")) else panic("{reply}")
+  Text(back.trim_prefix("back="))
+}
+
+test "a lamp that's cut with a big load comes back once that's gone" {
+  with_server(() => {
+    live_until_the_eighth_dusk()
+    live(180, "lamp1=5 tv=65")
+    live(1, "lamp1=5 lamp2=500")
+    live(59, "lamp1=5")
+    expect back_from("lamp1", cut_at: "2027-01-13T21:00") == "2027-01-13T21:01"
+    expect back_from("lamp2", cut_at: "2027-01-13T21:00") == "no"
+  })
+}
+
+test "in the morning, a lamp that's wanted comes back before one that isn't" {
+  with_server(() => {
+    _ = feed("2027-01-06T18:00 720 lamp1=10 lamp2=10")
+    live(120, "sun=200 lamp1=3")
+    expect back_from("lamp1", cut_at: "2027-01-07T03:36") == "2027-01-07T06:09"
+    expect back_from("lamp2", cut_at: "2027-01-07T03:36") == "2027-01-07T07:39"
+  })
+}
+
+test "a cut lamp that's switched off over dusk comes back as the order lapses" {
+  with_server(() => {
+    live_until_the_eighth_dusk("lamp1=2")
+    live(720, "lamp1=20 tv=50")
+    live(660, "sun=20")
+    expect ask("PRIORITY lamp1 off 1 61").starts_with("OK ")
+    live(60)
+    live(240, "lamp1=2")
+    expect back_from("lamp1", cut_at: "2027-01-13T20:50") == "2027-01-14T18:01"
+  })
+}
