@@ -235,6 +235,23 @@ pub fn Controller.step(
     }
   }
 
+  // **No needless dark.** A lamp that's refused, other than by an order or behind a more important
+  // lamp, would have left less than half an hour's load to spare.
+  claim every lamp: Outlet {
+    if lamp.is_lamp and result.delivered[Int(lamp)] < conditions.demands[Int(lamp)] {
+      load = load_with(lamp, conditions.demands, priorities)
+      left = old @battery.charge + result.solar - load
+      priorities[Int(lamp)] is :off
+        or 5 * (left - (old self).held_from(lamp, minute, priorities) - 30 * load)
+          < old @battery.capacity
+        or Outlet.all.any(other => {
+          other.is_lamp
+            and outranks(other, lamp, priorities)
+            and result.delivered[Int(other)] < conditions.demands[Int(other)]
+        })
+    }
+  }
+
   // And an outlet that's short of energy doesn't run.
   claim every outlet: Outlet {
     if result.delivered[Int(outlet)] > 0 {
