@@ -18,6 +18,7 @@
 10. Once a timed order's minutes are up, it has no more say over my outlet's priority.
 11. An order lapses in the same minute however the feed splits the time into RUNs.
 12. If my reserve is whole at dusk, optional outlets never leave my lamps short of a usual night's light, whatever hours I use it.
+13. A lamp that asks for power doesn't stay off with half an hour's `load` to spare, unless it's switched off or a more important lamp is being refused.
 
 ## Other rules
 - A new box has a full battery and a clean panel. The phone is `high`, the fan `low` and the rest `normal`.
@@ -33,7 +34,8 @@
 - Outlets of one rank are judged together, by what they all ask for, even those that are off. So a radio goes off with the television.
 - An outlet is cut only when something asks it for power, even if it's `off`. It stays cut if that's then unplugged.
 - A cutoff keeps its first cause until the power comes back, even if the reason changes meanwhile.
-- An outlet whose priority isn't the one that it was cut under doesn't wait for the spare 5%, whether an order or a lapse changed it.
+- What's to spare is what the minute's own `load` would leave, above all that's kept from the outlet.
+- An outlet whose priority isn't the one that it was cut under doesn't wait for anything to spare, whether an order or a lapse changed it.
 - A PRIORITY is a repeat only if its level, revision and MINUTES are all those of the outlet's latest order. A repeat doesn't start the minutes again.
 - Each midnight, dust takes another 0.4% of the light, up to 40%. The battery loses 0.01% of its first capacity, and 0.04% for each 240 Wh that it gave, down to 30%. Charging loses nothing, and the box itself uses nothing.
 - The panel is dusty if it gave under 85% of what a clean one would, over the fewest recent days in which that comes to 100 Wh. The battery is worn if a week's discharges show under 80% of its first capacity. With under 100 Wh of sun in the week, or a fall of under 20% on the gauge, the verdict is `unknown`.

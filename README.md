@@ -47,7 +47,7 @@ The usual need is the second highest of the last seven nights or mornings, plus 
 
 **A day that's duller than the one counted on can leave the night short,** since the outlets may already have used what the sun was to put back.
 
-An outlet that was cut comes back once there's 5% of the battery to spare. At 18:00 a lamp doesn't wait for that, so it can use whatever the day has saved. NOTES.md has the finer rules.
+An outlet that was cut comes back once there's 5% of the battery to spare. In a minute in which a lamp asks for power, 30 minutes of that minute's `load` is enough too. At 18:00 a lamp doesn't wait at all, so it can use whatever the day has saved. NOTES.md has the finer rules.
 
 ## The protocol
 A request is one datagram, `TOKEN TAG COMMAND`, and its reply is one too, `TAG OK …` or `TAG ERR word`. Each has at most 1,200 bytes. The tag is any number of up to 12 digits. A datagram of another shape gets no reply. If a reply doesn't come, send the same request again, which is always safe.
@@ -111,7 +111,8 @@ For any sunshine, usage and priorities:
 - An outlet gets all that it asks for unless it's cut, and none runs while a more important one is refused.
 - An outlet is off only while it's switched off, or energy is short, or a more important one is being refused. It never runs in those cases.
 - Energy is short if there's too little for the outlet together with all others of its rank or higher, even those that are cut. So a small radio goes off with the television.
-- For an outlet that's cut, energy stays short until there's 5% of the battery to spare, or the battery would be left full. That wait is waived for a lamp at 18:00, and for an outlet whose priority isn't the one that it was cut under.
+- For an outlet that's cut, energy stays short until there's 5% of the battery to spare, or the battery would be left full. For a lamp that asks for power, 30 minutes of the `load` is enough too. That wait is waived for a lamp at 18:00, and for an outlet whose priority isn't the one that it was cut under.
+- A lamp that asks for power is never refused with half an hour's `load` to spare above the floor and its `held`, unless it's switched off or a more important lamp is being refused.
 - A cutoff is added to the record in just the minute that the outlet goes off, under that outlet and minute. Every figure of its reading is that minute's, and its cause agrees with them.
 - No request changes or removes the record of a cutoff, or the evidence that was saved with it.
 - An outlet that's on has as many restarts on record as cutoffs, and one that's off has one fewer. That each restart is shown with the right cutoff and time is only tested.

@@ -339,7 +339,7 @@ spec fn Controller.reserve_from(self, outlet: Outlet, minute: Minute) -> Int {
 
 // Whether running the outlet would leave the battery neither full nor with all that's kept from it.
 // One that was cut under its present priority also needs 5% of the battery to spare, unless it's a
-// lamp at 18:00.
+// lamp at 18:00. For a lamp that asks for power, 30 minutes of the load is enough too.
 spec fn Controller.is_short_for(
   self,
   outlet: Outlet,
@@ -347,15 +347,16 @@ spec fn Controller.is_short_for(
   conditions: Conditions,
   priorities: PerOutlet<Priority>,
 ) -> Bool {
-  left = @battery.charge
-    + @panel.output(conditions.sunshine)
-    - load_with(outlet, conditions.demands, priorities)
+  load = load_with(outlet, conditions.demands, priorities)
+  left = @battery.charge + @panel.output(conditions.sunshine) - load
   kept = @reserve_from(outlet, minute) + @held_from(outlet, minute, priorities)
   is_lamp_at_dusk = outlet.is_lamp and minute % (24 * 60) == 18 * 60
-  spare = if @cut_under[Int(outlet)] == priorities[Int(outlet)] and not is_lamp_at_dusk {
-    @battery.capacity / 20
-  } else {
+  spare = if @cut_under[Int(outlet)] != priorities[Int(outlet)] or is_lamp_at_dusk {
     0
+  } else if outlet.is_lamp and conditions.demands[Int(outlet)] > 0 {
+    min(30 * load, @battery.capacity / 20)
+  } else {
+    @battery.capacity / 20
   }
 
   left < @battery.capacity and 5 * (left - kept - spare) < @battery.capacity

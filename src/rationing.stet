@@ -49,6 +49,10 @@ pub type Verdict = on | cut(Cause) | still_off
 // An outlet that was cut waits for this share of the battery on top, or it would flicker.
 const restart_divisor = 20
 
+// That may be more than a whole evening's light, so a lamp that asks for power waits for no more
+// than this many minutes of the load.
+const lamp_restart_minutes = 30
+
 // Whether the minute would leave this much above the floor. A worn battery may never hold that
 // much, so it's also enough that the battery stays full.
 fn Reading.leaves(self, kept: Energy) -> Bool {
@@ -87,13 +91,19 @@ pub fn Situation.reading(self, outlet: Outlet) -> Reading {
   }
 }
 
+// What an outlet that was cut has to have to spare.
+fn Reading.restart_margin(self, outlet: Outlet) -> Energy {
+  share = @capacity / restart_divisor
+  if outlet.is_lamp and @demand > 0 { min(lamp_restart_minutes * @load, share) } else { share }
+}
+
 // A new priority waives the wait for a restart, so that an agent's order takes effect at once. So
 // does dusk for a lamp, since the wait may be for more than the whole lighting reserve.
 fn Situation.can_afford(self, outlet: Outlet) -> Bool {
   socket = @socket(outlet)
   reading = @reading(outlet)
   must_wait = socket.cut_under == socket.priority and not (outlet.is_lamp and @is_dusk)
-  margin = if must_wait { reading.capacity / restart_divisor } else { 0 }
+  margin = if must_wait { reading.restart_margin(outlet) } else { 0 }
   reading.objection() is none and reading.leaves(reading.reserve + reading.held + margin)
 }
 

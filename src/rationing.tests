@@ -60,8 +60,22 @@ test "at dusk, only a lamp comes back without the 12 Wh" {
   expect situation.verdict(:lamp1) == :on and situation.verdict(:tv) == :still_off
 }
 
+test "a cut lamp that asks for power waits for 30 minutes of the load, or 12 Wh if that's less" {
+  // Each case has just enough to spare, after the minute's own load.
+  (lamp1, lamp2, charge_wh, solar) =
+    each((3, 0, 49, 33), (1, 2, 49, 33), (30, 0, 60, 30), (0, 3, 60, 3), (0, 0, 59, 60))
+  var situation = evening(charge_wh)
+  situation.edit_socket(:lamp1).cut_under = :normal
+  situation.edit_socket(:lamp1).demand = lamp1 * watt
+  situation.edit_socket(:lamp2).demand = lamp2 * watt
+  situation.solar = solar * watt
+  expect situation.verdict(:lamp1) == :on
+  situation.solar -= 1
+  expect situation.verdict(:lamp1) == :still_off
+}
+
 test "the television doesn't run while a lamp waits to restart" {
-  var situation = evening(55)
+  var situation = evening(49)
   situation.lighting_reserve = 0
   situation.edit_socket(:lamp1).cut_under = :normal
   expect situation.verdict(:lamp1) == :still_off and situation.verdict(:tv) == :cut(:outranked)
