@@ -992,3 +992,23 @@ test "a cut lamp that's switched off over dusk comes back as the order lapses" {
     expect back_from("lamp1", cut_at: "2027-01-13T20:50") == "2027-01-14T18:01"
   })
 }
+
+test "someone who looks in each evening doesn't erase the habits of a family that's away" {
+  with_server(() => {
+    live_sunny_days(7)
+    live_sunny_days(6, minutes: 5)
+    outlook = ask("OUTLOOK")
+    live_sunny_days(2, "lamp1=5 tv=60")
+    expect ask("CUTOFFS lamp1") == "OK count=0"
+    expect outlook.starts_with("OK night=22.0 ")
+  })
+}
+
+test "a night is learned once its lamps have asked for 2 Wh" {
+  (minutes, night) = each((23, "22.0"), (24, "2.2"))
+  with_server(() => {
+    live_sunny_days(7)
+    live_sunny_days(6, minutes: minutes)
+    expect ask("OUTLOOK").starts_with("OK night={night} ")
+  })
+}
