@@ -43,6 +43,33 @@ test "a month away doesn't erase the habits" {
   expect habits.need(lamps, 0) == with_spare(20)
 }
 
+// In one minute of a night, someone uses a lamp and a radio. Three of these take under 2 Wh of
+// light.
+type NightMinute = Int where 0 <= it < 12 * 60
+type Glimmer = Int where 0 <= it < 40 * watt
+data Visit { at: NightMinute, is_first_lamp: Bool, lamp: Glimmer, radio: Demand }
+
+test "however visitors use under 2 Wh of light a night, the family finds its habits as they were" (
+  nights_away: [[Visit; 3]; 8],
+) {
+  var habits = Habits()
+  habits.live(nights: 7, lamp_hours: 4)
+  at_home = copy habits
+  for visits in nights_away {
+    for elapsed in 0..12 * 60 {
+      var demands: PerOutlet<Demand> = [0; outlet_count]
+      for visit in visits.filter(visit => visit.at == elapsed) {
+        demands[if visit.is_first_lamp { 0 } else { 1 }] += visit.lamp
+        demands[Int(Outlet.radio)] = visit.radio
+      }
+
+      habits.observe(18 * 60 + elapsed, demands)
+    }
+
+    expect habits == at_home
+  }
+}
+
 test "it doesn't matter which lamp is used on which night" {
   var habits = Habits()
   habits.live(nights: 1, lamp_hours: 10, outlet: :lamp1)
