@@ -28,7 +28,7 @@
 - A new box, or one with an earlier release's data, starts with seven sunless days and seven lampless mornings. It learns from its next minute, so part of a day or a morning counts as a whole one.
 - Each fraction is rounded down to a milliwatt-minute. Replies show the nearest tenth, so a very small `counted` is shown as 0.0.
 - Until it has learned otherwise, a box assumes that each lamp takes 3 W from 18:00 to 23:00 and from 05:00 to 06:00.
-- The box learns from what was asked for, even of an outlet that was off. A night on which no lamp was asked for is ignored.
+- The box learns from what was asked for, even of an outlet that was off. A night with under 2 Wh of light is ignored for every outlet, but one that an earlier release remembered stays until it's replaced.
 - The clock moves only as far as it's fed, and can't be corrected. A gap in the feed has to be filled with RUNs.
 - Cutoffs and days never expire.
 - Outlets of one rank are judged together, by what they all ask for, even those that are off. So a radio goes off with the television.

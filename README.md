@@ -45,6 +45,8 @@ Those come from what the box has learned:
 
 The usual need is the second highest of the last seven nights or mornings, plus a tenth. Any `counted` that's left after covering `night` + `morning` comes off each optional outlet's `held`, and all of it comes off a lamp's.
 
+**A night on which the lamps together asked for under 2 Wh is ignored,** so that someone who looks in doesn't erase the habits of a family that's away. A visitor who uses more still does, and a household that always uses less teaches the box nothing about its nights.
+
 **A day that's duller than the one counted on can leave the night short,** since the outlets may already have used what the sun was to put back.
 
 An outlet that was cut comes back once there's 5% of the battery to spare. In a minute in which a lamp asks for power, 30 minutes of that minute's `load` is enough too. At 18:00 a lamp doesn't wait at all, so it can use whatever the day has saved. NOTES.md has the finer rules.
@@ -104,7 +106,7 @@ For any sunshine, usage and priorities:
 - The need behind `held` goes just by the hour, for the outlets of a higher priority. So do `this_morning` and `morning`, from the seven remembered mornings, and `morning` is always the whole of one. Each is the second highest of seven, plus a tenth.
 - `counted` is three quarters of the least that the seven remembered days gave in the time left, taking each hour's sun as evenly spread. It's 0 at night.
 - The box learns from what every outlet asks for at night and the lamps ask for in the morning, even if they're off, and from all that the panel gives by day. So no order changes `counted` or the reserve, then or later.
-- Each day and each morning replaces the oldest that's remembered. A night does so only if a lamp was asked for.
+- Each day and each morning replaces the oldest that's remembered. A night does so only if the lamps together asked for at least 2 Wh.
 - If an optional outlet last ran in a minute between 08:00 and 18:00, the sun counted on then arrives, and no lamp is used meanwhile, the night begins with its reserve whole or the battery full.
 
 **Cutoffs**

@@ -7,6 +7,9 @@ import ./units { Demand, Energy, watt_hour }
 
 const nights_remembered = 7
 
+// A night with less light than this is taken for one on which nobody was at home.
+const min_light = 2 * watt_hour
+
 // What each outlet asked for in each hour.
 data Night { hours: [PerOutlet<Energy>; night_hours] = [[0; outlet_count]; night_hours] }
 
@@ -78,7 +81,7 @@ pub fn Habits.observe(edit self, minute: Minute, demands: PerOutlet<Demand>) {
 }
 
 // Whether these are the habits `before`, with one minute's demands added to that hour of tonight.
-// After 05:59 a new night begins, and tonight replaces the oldest one if it asked for a lamp.
+// After 05:59 a new night begins, and tonight replaces the oldest one if it had 2 Wh of light.
 pub spec fn Habits.has_learned(
   self,
   before: Habits,
@@ -88,8 +91,7 @@ pub spec fn Habits.has_learned(
   opaque
   if minute % (24 * 60) != 5 * 60 + 59 {
     @nights == before.nights and is_one_minute_on(@tonight, before.tonight, minute, demands)
-  } else if demands[0] + demands[1] == 0
-      and before.tonight.hours.all(hour => hour[0] + hour[1] == 0) {
+  } else if light_of(before.tonight) + demands[0] + demands[1] < 2 * watt_hour {
     @tonight == Night {} and @nights == before.nights
   } else {
     @tonight == Night {}
@@ -112,10 +114,10 @@ spec fn is_one_minute_on(
   }
 }
 
-// A night with no lamp on is forgotten, so that a family back from a week away still has a reserve.
+// A dim night is forgotten, so that a family back from a week away still has a reserve.
 fn Habits.end_night(edit self) {
   night = replace(edit @tonight, Night {})
-  if night.need(lamps, 0, Night {}) == 0 { return }
+  if night.light() < min_light { return }
   for index in 1..nights_remembered { @nights[index - 1] = @nights[index] }
   @nights[nights_remembered - 1] = night
 }
