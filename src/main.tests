@@ -887,6 +887,26 @@ test "an outlet that was cut under a timed order doesn't wait for its 5% after t
   })
 }
 
+test "once an order has lapsed, WHY says what the battery keeps from an outlet that's still off" {
+  with_server(() => {
+    _ = ask("PRIORITY tv off 1 240")
+    _ = feed("2027-01-06T18:00 300 lamp1=4 lamp2=4 tv=50 fan=45")
+    expect ask("WHY tv") == """
+      OK cause=order
+      The tv outlet was cut at 2027-01-06T18:00, because a remote order had switched it off.
+      The battery had 240.0 Wh, the panel gave 0.0 W, and the outlet asked for 50.0 W.
+      It's still off, and its priority is normal.
+      That order no longer holds. The battery now has 52.3 Wh, and keeps 54.6 Wh from this outlet, including 6.6 Wh for the lights.
+      """
+
+    _ = ask("PRIORITY lamp1 off 1 1")
+    live(1, "lamp1=4")
+    expect ask("WHY lamp1").ends_with(
+      "\nThat order no longer holds. The battery now has 52.3 Wh, and keeps 48.0 Wh from this outlet."
+    )
+  })
+}
+
 test "a timed order and its copy that race a stretch hold for their minutes once" {
   with_server(() => {
     replies = simulate(only: [], () => tasks.map_index(3, i => {
