@@ -2,7 +2,7 @@ import ./calendar { last_minute }
 import ./controller { Conditions }
 import ./explain { explain }
 import ./queries
-import ./units { watt }
+import ./units { format_energy, watt }
 
 type Length = Int where 1 <= it <= 240
 type Watts = Int where 0 <= it <= 120
@@ -105,6 +105,54 @@ test "a lapse is like an agent putting the priority back in that minute" (events
         == if left > 0 { " left={left} then={usual[index].name}" } else { "" }
       expect state.cutoffs.latest(outlet, last_minute, 1000)
         == model.cutoffs.latest(outlet, last_minute, 1000)
+    }
+  }
+}
+
+// The line that WHY should add for an outlet whose order has ended, from what's behind STATUS.
+fn State.ended_order_line(self, outlet: Outlet) -> Text {
+  minute = @clock() else panic("it has been fed")
+  battery = @controller.battery
+  reserve = if outlet.is_lamp { 0 } else { @controller.lighting_reserve(minute) }
+  kept = battery.floor() + reserve + @controller.held_from(outlet, minute, @priorities())
+  "That order no longer holds. The battery now has {format_energy(battery.charge)} Wh, and keeps "
+    + "{format_energy(kept)} Wh from this outlet"
+    + if outlet.is_lamp { "." } else { ", including {format_energy(reserve)} Wh for the lights." }
+}
+
+test "WHY blames an order alone only if it still holds, or the outlet came back" (
+  first_terms: PerOutlet<Length>,
+  events: [Event; 12],
+) {
+  // Two nights teach the box to hold something for every outlet, and then each is switched off.
+  var state = State {}
+  for _ in 0..12 {
+    state.live(240, Conditions { sunshine: 100, demands: [1234; 6] })
+  }
+
+  for index, outlet in Outlet.all { state.order(outlet, :off, first_terms[index]) }
+  state.live(1, Conditions { sunshine: 0, demands: [watt; 6] })
+
+  for event in events {
+    match event {
+      :lasting(outlet, priority) => state.order(outlet, priority)
+      :timed(outlet, priority, minutes) => state.order(outlet, priority, minutes)
+      :live(minutes, watts) => {
+        demands = per_outlet<units.Demand>(outlet => watts[Int(outlet)] * watt)
+        state.live(minutes, Conditions { sunshine: 0, demands })
+      }
+    }
+
+    for outlet in Outlet.all {
+      for index, entry in state.cutoffs.latest(outlet, last_minute, 1000) {
+        reply = queries.answer(state, :why(outlet, entry.at), room: 1000)
+        is_still_off = index == 0 and state.controller.is_cut(outlet)
+        if is_still_off and entry.cutoff.cause is :order and state.priority(outlet) is not :off {
+          expect reply.lines()[4..] == [state.ended_order_line(outlet)]
+        } else {
+          expect not reply.contains("no longer holds")
+        }
+      }
     }
   }
 }
