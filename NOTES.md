@@ -34,6 +34,7 @@
 - Outlets of one rank are judged together, by what they all ask for, even those that are off. So a radio goes off with the television.
 - An outlet is cut only when something asks it for power, even if it's `off`. It stays cut if that's then unplugged.
 - A cutoff keeps its first cause until the power comes back, even if the reason changes meanwhile.
+- What WHY says is kept from an outlet is added up before it's rounded. It leaves out the wait for a restart, so an outlet can be off with more than that in the battery.
 - What's to spare is what the minute's own `load` would leave, above all that's kept from the outlet.
 - An outlet whose priority isn't the one that it was cut under doesn't wait for anything to spare, whether an order or a lapse changed it.
 - A PRIORITY is a repeat only if its level, revision and MINUTES are all those of the outlet's latest order. A repeat doesn't start the minutes again.

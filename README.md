@@ -85,6 +85,10 @@ If a list goes on, its first line has `next=`, which is the TIME or DATE to ask 
 
 A cutoff's `cause` is `floor`, `reserve`, `priority` (it would have used what's `held`), `outranked` (by the outlet that `waiting=` names) or `order`. Its `demand` is the outlet's own, and `load` adds the others of its rank or higher. If the box was counting on any sun, the line ends with that, as in `counted=90.0`. Unless the cause is `order`, WHY gives that too, and the load if it was more than the demand. A day's `solar` includes what a full battery spilled, and `unmet` is what was asked of outlets that were off.
 
+If an order cut an outlet that's still off, and its priority is no longer `off`, WHY ends with the figures behind STATUS. What's kept is `floor` + `reserve` + `held`, and for a lamp the reserve is left out:
+
+    That order no longer holds. The battery now has 52.3 Wh, and keeps 54.6 Wh from this outlet, including 6.6 Wh for the lights.
+
 | Error | Meaning |
 |-|-|
 | `syntax` | It isn't a command, or a value is out of range |
@@ -144,7 +148,7 @@ The rest is only tested:
 - that the usual lights last at their usual hours if the lamps have different priorities, that the morning's lamp is kept, and what a new box assumes
 - that a page of cutoffs has as many as fit
 - what the panel gives, and how fast dust gathers and the battery ages
-- the `left=` and `then=` of replies, and that STATUS and WHY go by the priority in force
+- the `left=` and `then=` of replies, that STATUS and WHY go by the priority in force, and what WHY adds once an order has ended
 - the histories, the evidence of dust and wear, and that WHY uses the evidence that there was at the cutoff
 - that confirmed changes survive crashes and power failures, and that requests can arrive at the same time
 - reading the tokens at startup and refusing unfit or equal ones, and that other users of the machine can't read the data

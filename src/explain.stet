@@ -4,10 +4,19 @@ import ./controller { Cutoff }
 import ./cutoffs { Entry }
 import ./health { Health }
 import ./outlets { Outlet, Priority }
-import ./units { format_energy, format_power }
+import ./units { Energy, format_energy, format_power }
 
-// `health` is as of the cutoff, and `priority_now` is today's.
-pub fn explain(outlet: Outlet, entry: Entry, health: Health, priority_now: Priority) -> List<Text> {
+// What STATUS shows of the battery and of one outlet.
+pub data Present {
+  priority: Priority,
+  charge: Energy,
+  floor: Energy,
+  reserve: Energy,
+  held: Energy,
+}
+
+// `health` is as of the cutoff.
+pub fn explain(outlet: Outlet, entry: Entry, health: Health, now: Present) -> List<Text> {
   reading = entry.cutoff.reading
   var lines: List<Text> = [
     "The {outlet.name} outlet was cut at {calendar.format(entry.at)}, {reason(entry.cutoff)}",
@@ -31,7 +40,10 @@ pub fn explain(outlet: Outlet, entry: Entry, health: Health, priority_now: Prior
   if entry.back is some(minute) {
     lines.push("It came back at {calendar.format(minute)}.")
   } else {
-    lines.push("It's still off, and its priority is {priority_now.name}.")
+    lines.push("It's still off, and its priority is {now.priority.name}.")
+    if entry.cutoff.cause is :order and now.priority is not :off {
+      lines.push("That order no longer holds. {what_is_kept(outlet, now)}")
+    }
   }
 
   // Neither fault has anything to do with an order.
@@ -45,6 +57,16 @@ pub fn explain(outlet: Outlet, entry: Entry, health: Health, priority_now: Prior
   }
 
   lines
+}
+
+fn what_is_kept(outlet: Outlet, now: Present) -> Text {
+  has = "The battery now has {format_energy(now.charge)} Wh"
+  if outlet.is_lamp {
+    "{has}, and keeps {format_energy(now.floor + now.held)} Wh from this outlet."
+  } else {
+    "{has}, and keeps {format_energy(now.floor + now.reserve + now.held)} Wh from this outlet, "
+      + "including {format_energy(now.reserve)} Wh for the lights."
+  }
 }
 
 fn reason(cutoff: Cutoff) -> Text {

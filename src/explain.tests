@@ -31,7 +31,7 @@ fn explain_with(
       back: 120,
     },
     health,
-    :low,
+    Present { priority: :low, charge: 0, floor: 0, reserve: 0, held: 0 },
   )
 }
 

@@ -744,7 +744,10 @@ test "the fan is off for an afternoon, and comes back by itself" {
     expect ask("WHY fan").ends_with("It's still off, and its priority is off.")
     live(1, "fan=15")
     expect status_of("fan") == "fan power=cut priority=low revision=1 held=0.0"
-    expect ask("WHY fan").ends_with("It's still off, and its priority is low.")
+    expect ask("WHY fan").ends_with(
+      "It's still off, and its priority is low.\nThat order no longer holds. The battery now has"
+        + " 237.5 Wh, and keeps 87.6 Wh from this outlet, including 39.6 Wh for the lights."
+    )
     live(1, "fan=15")
     expect status_of("fan") == "fan power=on priority=low revision=1 held=0.0"
     expect ask("CUTOFFS fan") == afternoon_cutoffs()

@@ -3,7 +3,7 @@ import time
 import ./battery { full_gauge }
 import ./calendar { Minute }
 import ./cutoffs { Entry }
-import ./explain { explain }
+import ./explain { explain, Present }
 import ./health { BatteryEvidence, PanelEvidence }
 import ./history { Day }
 import ./outlets { Outlet }
@@ -106,8 +106,20 @@ fn why(state: State, outlet: Outlet, through: Minute) -> Text {
   // For a cutoff that was saved without its evidence, the nearest thing is that of its whole day.
   found = state.cutoffs.evidence_at(entry.at)
     else health.examine(state.history, calendar.date_of(entry.at))
-  lines = explain(outlet, entry, found, state.priority(outlet))
+  lines = explain(outlet, entry, found, present(state, outlet))
   "OK cause={entry.cutoff.cause.name}\n{lines.join("\n")}"
+}
+
+fn present(state: State, outlet: Outlet) -> Present {
+  controller = state.controller
+  minute = minute_shown(state)
+  Present {
+    priority: state.priority(outlet),
+    charge: controller.battery.charge,
+    floor: controller.battery.floor(),
+    reserve: controller.lighting_reserve(minute),
+    held: controller.held_from(outlet, minute, state.priorities()),
+  }
 }
 
 fn history_page(state: State, through: time.Date) -> Text {

@@ -1,6 +1,6 @@
 import ./calendar { last_minute }
 import ./controller { Conditions }
-import ./explain { explain }
+import ./explain { explain, Present }
 import ./queries
 import ./units { format_energy, watt }
 
@@ -191,10 +191,11 @@ test "a cutoff is explained with the evidence that there was then, whatever happ
     }
   }
 
+  now = Present { priority: :normal, charge: 0, floor: 0, reserve: 0, held: 0 }
   for (minute, evidence) in seen {
     entry = state.cutoffs.latest(:tv, minute, 1)[0]
     expect queries.answer(state, :why(:tv, minute), room: 1000)
-      .ends_with(explain(:tv, entry, evidence, :normal).join("\n"))
+      .ends_with(explain(:tv, entry, evidence, now).join("\n"))
   }
 }
 
