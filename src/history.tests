@@ -61,3 +61,28 @@ test "a new battery isn't called worn on the day of an upgrade from the coarser 
   evidence = home.health().battery else panic("most of the battery was used")
   expect not evidence.is_worn() and units.format_energy(evidence.capacity()) == "240.0"
 }
+
+type DayFall = Int where 0 <= it <= calendar.minutes_per_day * 1000
+type DayEnergy = Int where 0 <= it <= 2000 * watt_hour
+data Measured { discharged: DayEnergy, gauge_fall: DayFall }
+type Minutes = Int where 0 <= it <= 300
+
+test "whatever the coarser gauge measured in the last week, the evidence is as without it" (
+  week: [Measured; 7],
+  minutes: Minutes,
+) {
+  dusk = 6 * calendar.minutes_per_day + 18 * 60
+  var upgraded = Home { clock: dusk }, without = Home { clock: dusk }
+  for index, measured in week {
+    date = time.Date.from_day_number(index)
+    day = DayV1 { solar: 30 * watt_hour, clean_solar: 40 * watt_hour }
+    saved = DayV1 { ..day, discharged: measured.discharged, gauge_fall: measured.gauge_fall }
+    upgraded.history.days.put(date, Day.upgrade(saved))
+    without.history.days.put(date, Day { solar: day.solar, clean_solar: day.clean_solar })
+  }
+
+  evening = Conditions { sunshine: 0, demands: [30 * watt, 0, 0, 0, 0, 0] }
+  upgraded.live(minutes, evening)
+  without.live(minutes, evening)
+  expect upgraded.health() == without.health()
+}
