@@ -40,4 +40,5 @@
 - A PRIORITY is a repeat only if its level, revision and MINUTES are all those of the outlet's latest order. A repeat doesn't start the minutes again.
 - Each midnight, dust takes another 0.4% of the light, up to 40%. The battery loses 0.01% of its first capacity, and 0.04% for each 240 Wh that it gave, down to 30%. Charging loses nothing, and the box itself uses nothing.
 - The panel is dusty if it gave under 85% of what a clean one would, over the fewest recent days in which that comes to 100 Wh. The battery is worn if a week's discharges show under 80% of its first capacity. With under 100 Wh of sun in the week, or a fall of under 20% on the gauge, the verdict is `unknown`.
+- The battery's `since` is the oldest of the days that were examined, even if that day's discharge was left out after an upgrade.
 - WHY explains a cutoff that an earlier release saved without its evidence by the evidence of its whole day.

@@ -97,6 +97,11 @@ If an order cut an outlet that's still off, and its priority is no longer `off`,
 | `stale` | The PRIORITY has the wrong revision. The reply gives the present setting |
 | `down` | The box has a fault, such as a full disk. A change may or may not have been saved, so send it again |
 
+## Upgrades and backups
+Data from every earlier release opens. What release fc1d50f or an earlier one measured of the battery's discharge isn't evidence of wear, since its gauge was too coarse. So after such an upgrade, the battery is `unknown` until the gauge has fallen by 20% in all.
+
+**Two things from before this release can still call a good battery worn.** One is evidence that's already saved with a cutoff, which WHY gives for good. The other is a day of fc1d50f or earlier that a release in between has saved again, by running more of that day or by rewriting its journal. Such a day can't be told apart, so it counts for as long as it's one of the seven that are examined.
+
 ## What's proved
 For any sunshine, usage and priorities:
 
@@ -149,6 +154,6 @@ The rest is only tested:
 - that a page of cutoffs has as many as fit
 - what the panel gives, and how fast dust gathers and the battery ages
 - the `left=` and `then=` of replies, that STATUS and WHY go by the priority in force, and what WHY adds once an order has ended
-- the histories, the evidence of dust and wear, and that WHY uses the evidence that there was at the cutoff
+- the histories, the evidence of dust and wear, that the first releases' discharges are left out of it, and that WHY uses the evidence that there was at the cutoff
 - that confirmed changes survive crashes and power failures, and that requests can arrive at the same time
 - reading the tokens at startup and refusing unfit or equal ones, and that other users of the machine can't read the data

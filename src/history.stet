@@ -37,8 +37,10 @@ pub Day is store.Row {
       highest_gauge: old.highest_gauge,
       cutoffs: old.cutoffs,
       clean_solar: old.clean_solar,
-      discharged: old.discharged,
-      gauge_fall: old.gauge_fall * gauge_per_mille,
+
+      // That gauge counted each small dip as more than it was, so neither figure is evidence.
+      discharged: 0,
+      gauge_fall: 0,
     }
   }
 }

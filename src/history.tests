@@ -2,7 +2,7 @@ import ./controller { Controller }
 import ./health
 import ./units { watt, watt_hour }
 
-test "a day that was saved with the coarser gauge keeps its figures" {
+test "a day that was saved with the coarser gauge keeps all of its figures but its discharge" {
   saved = DayV1 {
     minutes: 1,
     solar: 2,
@@ -25,8 +25,8 @@ test "a day that was saved with the coarser gauge keeps its figures" {
     highest_gauge: 6,
     cutoffs: [7; outlet_count],
     clean_solar: 8,
-    discharged: 9,
-    gauge_fall: full_gauge / 4,
+    discharged: 0,
+    gauge_fall: 0,
   }
 }
 
