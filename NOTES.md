@@ -1,8 +1,6 @@
 # Notes
 
 ## Open questions
-- **What follows a timed order that was given during another?** Here the newer one replaces the older, and the outlet then goes back to its last priority that had no end. Going back to the older one's level for good would break rule 10. The older one doesn't resume for any minutes that it had left either, so an agent can shorten an order by giving it again.
-- **Is a repeat of a timed order still `OK` once it has lapsed?** Here it is, with the present setting, as in `OK priority=low revision=1` for `PRIORITY fan off 1 120`. An agent who was told `stale` might give the order a second time.
 - **Should a lamp's `held` give way when the lights are used at other hours, or from the other lamp?** Here it doesn't, since `held` goes by the hour. That's an exception to rule 12 if the lamps have different priorities. Say that lamp1 is `high` and usually takes 5 W from 18:00 to 22:00, and tonight lamp2 does so instead. Once the television has used all but the reserve, lamp2 is cut, to keep that for lamp1.
 
 ## Rules that must always hold
@@ -37,7 +35,7 @@
 - What WHY says is kept from an outlet is added up before it's rounded. It leaves out the wait for a restart, so an outlet can be off with more than that in the battery.
 - What's to spare is what the minute's own `load` would leave, above all that's kept from the outlet.
 - An outlet whose priority isn't the one that it was cut under doesn't wait for anything to spare, whether an order or a lapse changed it.
-- A PRIORITY is a repeat only if its level, revision and MINUTES are all those of the outlet's latest order. A repeat doesn't start the minutes again.
+- A PRIORITY is a repeat only if its level, revision and MINUTES are all those of the outlet's latest order. A repeat doesn't start the minutes again. It's `OK` even after the order has lapsed, and gives the present setting.
 - Each midnight, dust takes another 0.4% of the light, up to 40%. The battery loses 0.01% of its first capacity, and 0.04% for each 240 Wh that it gave, down to 30%. Charging loses nothing, and the box itself uses nothing.
 - The panel is dusty if it gave under 85% of what a clean one would, over the fewest recent days in which that comes to 100 Wh. The battery is worn if a week's discharges show under 80% of its first capacity. With under 100 Wh of sun in the week, or a fall of under 20% on the gauge, the verdict is `unknown`.
 - The battery's `since` is the oldest of the days that were examined, even if that day's discharge was left out after an upgrade.

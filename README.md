@@ -76,6 +76,8 @@ With MINUTES, from 1 to 1,440, a PRIORITY holds for that many of the minutes tha
 
     fan power=cut priority=off revision=1 held=0.0 left=120 then=low
 
+**An outlet that's raised to `high` shares the phone's rank, and is cut with it.** So raising the television for a match can cost the phone the rest of its evening.
+
 If a list goes on, its first line has `next=`, which is the TIME or DATE to ask for next. These are lines of CUTOFFS, HISTORY and HEALTH:
 
     2027-01-06T21:04 cause=reserve back=no priority=normal demand=50.0 load=56.0 solar=0.0 charge=68.3 capacity=240.0 floor=48.0 reserve=19.4 held=0.0
@@ -101,6 +103,8 @@ If an order cut an outlet that's still off, and its priority is no longer `off`,
 Data from every earlier release opens. What release fc1d50f or an earlier one measured of the battery's discharge isn't evidence of wear, since its gauge was too coarse. So after such an upgrade, the battery is `unknown` until the gauge has fallen by 20% in all.
 
 **Two things from before this release can still call a good battery worn.** One is evidence that's already saved with a cutoff, which WHY gives for good. The other is a day of fc1d50f or earlier that a release in between has saved again, by running more of that day or by rewriting its journal. Such a day can't be told apart, so it counts for as long as it's one of the seven that are examined.
+
+**Stop the box before you restore a backup.** If its folder is replaced while it runs, it can confirm a change and then lose it.
 
 ## What's proved
 For any sunshine, usage and priorities:
