@@ -459,6 +459,9 @@ pub fn a_usual_nights_light_lasts(
 
     if given.is_wiped { box.wipe_panel() }
     minute: Minute = dusk + elapsed
+
+    // The lamps run, since the battery has the unused light. If an optional outlet runs too, it
+    // leaves the reserve, which has all of that.
     spec before = box
     proof reserve_has_the_unused_light(box, minute, light)
     proof equal_lamps_hold_nothing(box, minute, given.priorities)

@@ -232,13 +232,3 @@ pub proof fn light_adds_up(
       and after.light_tonight() == before.light_tonight() + demands[0] + demands[1]
   }
 }
-
-pub proof fn no_outlets_need_nothing(
-  habits: Habits,
-  kept: Int,
-  counted: PerOutlet<Bool>,
-  from: NightHour,
-) {
-  require habits.is_usual_need(kept, counted, from)
-  claim if not counted.has(true) { kept == 0 }
-}
