@@ -102,6 +102,14 @@ try:
     feed(1)
     assert "priority=off" not in ask("STATUS") and "left=" not in ask("STATUS")
 
+    # The sun brings them back. A second order cuts each, and as it lapses WHY says what's kept.
+    feed(1440, "sun=1500 wiped")
+    for outlet in timed:
+        assert ask(f"PRIORITY {outlet} off 2 1440").startswith("OK ")
+    feed(1440, " ".join(f"{outlet}=500" for outlet in OUTLETS))
+    for outlet in timed:
+        assert "\nThat order no longer holds. " in ask(f"WHY {outlet}"), ask(f"WHY {outlet}")
+
     assert ask("STATUS".ljust(1200 - len(SUPPORT) - 14)).startswith("OK ")
 
     with ThreadPoolExecutor(90) as agents:
