@@ -1,8 +1,5 @@
 # Notes
 
-## Open questions
-- **Should a lamp's `held` give way when the lights are used at other hours, or from the other lamp?** Here it doesn't, since `held` goes by the hour. That's an exception to rule 12 if the lamps have different priorities. Say that lamp1 is `high` and usually takes 5 W from 18:00 to 22:00, and tonight lamp2 does so instead. Once the television has used all but the reserve, lamp2 is cut, to keep that for lamp1.
-
 ## Rules that must always hold
 1. Nothing but a lamp uses the energy that's kept for my lights.
 2. Neither an order from the supplier nor sun that hasn't come can take my battery below its protective floor.
@@ -15,7 +12,7 @@
 9. If an optional outlet last ran in a minute between 08:00 and 18:00, the sun counted on then arrives, and no lamp is used meanwhile, my night begins with its reserve whole or the battery full.
 10. Once a timed order's minutes are up, it has no more say over my outlet's priority.
 11. An order lapses in the same minute however the feed splits the time into RUNs.
-12. If my reserve is whole at dusk, optional outlets never leave my lamps short of a usual night's light, whatever hours I use it.
+12. If my reserve is whole at dusk, and my lamps share a priority that isn't `off`, optional outlets never leave them short of a usual night's light, whatever hours I use it.
 13. A lamp that asks for power doesn't stay off with half an hour's `load` to spare, unless it's switched off or a more important lamp is being refused.
 
 ## Other rules
@@ -25,6 +22,7 @@
 - At 18:00 the day's sun replaces the oldest of seven, even if there was none. At 08:00 the morning does, even if no lamp was asked for. So after one sunless day, the box counts on no sun for a week.
 - A new box, or one with an earlier release's data, starts with seven sunless days and seven lampless mornings. It learns from its next minute, so part of a day or a morning counts as a whole one.
 - Each fraction is rounded down to a milliwatt-minute. Replies show the nearest tenth, so a very small `counted` is shown as 0.0.
+- A lamp's `held` goes by the hour, and doesn't give way when the light is used at other hours or from the other lamp. The box can't know that the more important lamp won't be wanted.
 - Until it has learned otherwise, a box assumes that each lamp takes 3 W from 18:00 to 23:00 and from 05:00 to 06:00.
 - The box learns from what was asked for, even of an outlet that was off. A night with under 2 Wh of light is ignored for every outlet, but one that an earlier release remembered stays until it's replaced.
 - The clock moves only as far as it's fed, and can't be corrected. A gap in the feed has to be filled with RUNs.
