@@ -976,11 +976,17 @@ test "unused light is kept until 06:00, and using more early takes nothing from 
   })
 }
 
+// The line of the outlet's only cutoff, which was at that time.
+fn only_cutoff(outlet: Str, at: Str) -> Text {
+  reply = ask("CUTOFFS {outlet}")
+  expect reply.starts_with("OK count=1\n{at} ")
+  Text(reply.lines()[1])
+}
+
 // When the outlet came back from its only cutoff, which was at that time.
 fn back_from(outlet: Str, cut_at: Str) -> Text {
-  reply = ask("CUTOFFS {outlet}")
-  expect reply.starts_with("OK count=1\n{cut_at} ")
-  back = reply.words().first_where(word => word.starts_with("back=")) else panic("{reply}")
+  cutoff = only_cutoff(outlet, at: cut_at)
+  back = cutoff.words().first_where(word => word.starts_with("back=")) else panic("{cutoff}")
   Text(back.trim_prefix("back="))
 }
 
@@ -1033,5 +1039,85 @@ test "a night is learned once its lamps have asked for 2 Wh" {
     live_sunny_days(7)
     live_sunny_days(6, minutes: minutes)
     expect ask("OUTLOOK").starts_with("OK night={night} ")
+  })
+}
+
+test "a lamp is cut for the usual hours of a more important one, even if that isn't in use" {
+  with_server(() => {
+    live_until_the_eighth_dusk()
+    expect ask("PRIORITY lamp1 high 1").starts_with("OK ")
+    live(240, "lamp2=5 tv=60")
+    expect ask("CUTOFFS lamp2") == """
+      OK count=1
+      2027-01-13T20:57 cause=priority back=2027-01-13T21:00 priority=normal demand=5.0 load=5.0 solar=0.0 charge=59.0 capacity=239.8 floor=48.0 reserve=0.0 held=11.0
+      """
+  })
+}
+
+test "only dusk brings back a lamp that has less than 30 minutes of its load to spare" {
+  with_server(() => {
+    _ = feed("2027-01-06T18:00 720 lamp1=20")
+    live(660)
+    live(60, "sun=100")
+    expect ask("STATUS").contains(" charge=53.0 capacity=239.9 floor=48.0 ")
+    live(10, "lamp1=20")
+    expect back_from("lamp1", cut_at: "2027-01-07T03:36") == "2027-01-07T18:00"
+  })
+}
+
+test "a television that's raised for a match takes the phone with it when it's cut" {
+  is_raised = each(true, false)
+  with_server(() => {
+    live_until_the_eighth_dusk("lamp1=5 phone=5")
+    if is_raised { expect ask("PRIORITY tv high 1 240").starts_with("OK ") }
+    live(240, "lamp1=5 phone=5 tv=65")
+    if is_raised {
+      for outlet in ["tv", "phone"] {
+        cutoff = only_cutoff(outlet, at: "2027-01-13T20:26")
+        expect cutoff.contains(" cause=reserve ") and cutoff.contains(" load=75.0 ")
+      }
+    } else {
+      expect only_cutoff("tv", at: "2027-01-13T20:18").contains(" cause=priority ")
+      expect ask("CUTOFFS phone") == "OK count=0"
+    }
+  })
+}
+
+test "if the sun that's counted on doesn't come, a television by day can leave the night dark" {
+  with_server(() => {
+    live_sunny_days(7)
+    live(720, "tv=50")
+    live(240, "lamp1=5")
+    tv = only_cutoff("tv", at: "2027-01-13T09:26")
+    expect tv.contains(" cause=floor ") and tv.contains(" reserve=0.0 ")
+    expect tv.ends_with(" counted=125.2")
+    expect only_cutoff("lamp1", at: "2027-01-13T18:02").contains(" cause=floor ")
+  })
+}
+
+test "a cutoff keeps its first cause, though an order switches the outlet off meanwhile" {
+  with_server(() => {
+    _ = feed(evening)
+    why = ask("WHY tv")
+    expect ask("PRIORITY tv off 1 10").starts_with("OK ")
+    live(20, "tv=50")
+    expect ask("CUTOFFS tv") == evening_cutoffs()
+    expect ask("WHY tv") == why and why.ends_with("It's still off, and its priority is normal.")
+  })
+}
+
+test "mornings are learned even while the nights are ignored" {
+  with_server(() => {
+    live_sunny_days(7)
+    for _ in 0..6 {
+      live(60, "sun=400 lamp1=3")
+      live(660, "sun=400")
+      live(240, "phone=10")
+      live(480)
+    }
+
+    live(720, "sun=400")
+    expect ask("STATUS").count(" held=0.0") == 6
+    expect ask("OUTLOOK") == "OK night=22.0 morning=3.3 this_morning=0.0 counted=0.0 reserve=25.3"
   })
 }

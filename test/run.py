@@ -1,6 +1,6 @@
 #!/usr/bin/env python3
-# Runs the built box on real sockets: two years of a household, a kill, the largest requests and
-# replies, and many agents at once. The test runner sets PROGRAM and PORT.
+# Runs the built box on real sockets: two years of a household, a kill, a second box, the largest
+# requests and replies, and many agents at once. The test runner sets PROGRAM and PORT.
 import os
 import socket
 import subprocess
@@ -78,6 +78,16 @@ try:
     box.kill()
     box.wait()
     box = start()
+    assert everything() == before
+
+    # A second box can't have the same folder, and doesn't disturb the first, whose next RUN follows.
+    second = subprocess.run(
+        [os.environ["PROGRAM"], "--listen", f"127.0.0.1:{PORT + 1}", "--data", "data"],
+        env={**os.environ, "SUPPORT_TOKEN": SUPPORT, "FEED_TOKEN": FEED},
+        capture_output=True,
+        timeout=20,
+    )
+    assert second.returncode == 3 and b"ready" not in second.stdout, second
     assert everything() == before
 
     # The largest figures, and a week in which every outlet is cut many times a day.
