@@ -2,6 +2,8 @@
 import server/store
 import ./calendar { minutes_per_day, MinutesRun }
 
+part proofs/outlets
+
 pub table Outlet | is_lamp: Bool | first_priority: Priority {
   lamp1          | true          | :normal
   lamp2          | true          | :normal
@@ -36,13 +38,6 @@ pub spec fn outranks(one: Outlet, other: Outlet, priorities: PerOutlet<Priority>
     (_, :off) => true
     (:high, :normal | :low) | (:normal, :low) => one.is_lamp or not other.is_lamp
     else => one.is_lamp and not other.is_lamp
-  }
-}
-
-// No order puts an optional outlet ahead of a lamp that's switched on.
-pub proof fn lamps_come_first(lamp: Outlet, its: Priority, other: Outlet, others: Priority) {
-  claim if lamp.is_lamp and its is not :off and not other.is_lamp {
-    rank(lamp, its) > rank(other, others)
   }
 }
 
@@ -112,35 +107,4 @@ pub spec fn Setting.has_obeyed(self, before: Setting, order: Order, given: Int) 
     } else {
       @lasting == order.priority and @timed is none
     }
-}
-
-// An order, and how many minutes had been run when it arrived.
-pub data Arrival { order: Order, at: MinutesRun }
-
-// **No more say.** Once a timed order's minutes are up, the outlet's priority is what it would be
-// if that order had only used up a revision, whatever orders came since. Only the prover runs this.
-pub fn a_lapsed_order_has_no_say(
-  edit setting: Setting,
-  priority: Priority,
-  term: Term,
-  given: MinutesRun,
-  since: [Arrival],
-  now: MinutesRun,
-) -> Bool {
-  require now - given >= term
-  claim result
-
-  var without = Setting { ..setting, revision: setting.revision + 1, timed: none }
-  _ = setting.obey(Order { priority, revision: without.revision, term }, given)
-  for arrival in since {
-    invariant setting.lasting == without.lasting and setting.revision == without.revision
-
-    // A newer order replaces the timed one, and any other changes neither setting.
-    invariant setting.priority(now) == without.priority(now)
-
-    _ = setting.obey(arrival.order, arrival.at)
-    _ = without.obey(arrival.order, arrival.at)
-  }
-
-  setting.priority(now) == without.priority(now)
 }

@@ -9,6 +9,8 @@ import ./health
 import ./history { History }
 import ./outlets { Order, Outlet, per_outlet, PerOutlet, Priority, Setting, Term }
 
+part proofs/state
+
 pub type State {
   pub readonly controller: Controller = Controller(),
   latest_stretch: Stretch? = none,
@@ -77,8 +79,6 @@ spec fn State.log_agrees(self) -> Bool {
     @cutoffs.unended(outlet) == if @controller.is_cut(outlet) { 1 } else { 0 }
   }
 }
-
-pub proof fn a_new_log_agrees() { claim State {}.log_agrees() }
 
 // ## Orders
 
@@ -162,34 +162,6 @@ pub fn State.run(edit self, stretch: Stretch) -> Bool {
 
   @latest_stretch = stretch
   true
-}
-
-// **On time.** A timed order holds until its minutes have been run, and then the outlet has its
-// lasting priority again, however the feed splits, repeats or reorders its stretches. Only the
-// prover runs this.
-pub fn an_order_lapses_on_time(
-  edit state: State,
-  outlet: Outlet,
-  priority: Priority,
-  term: Term,
-  stretches: [Stretch],
-) -> Bool {
-  claim result
-
-  was = state.setting(outlet)
-  _ = state.give_order(outlet, Order { priority, revision: was.revision + 1, term })
-
-  spec ordered = state
-  var elapsed = 0
-  for stretch in stretches {
-    invariant state.minutes_run == ordered.minutes_run + elapsed
-
-    clock = state.clock() else stretch.start
-    _ = state.run(stretch)
-    elapsed += (state.clock() else clock) - clock
-  }
-
-  state.priority(outlet) == if elapsed < term { priority } else { was.lasting }
 }
 
 fn State.run_minute(
