@@ -11,30 +11,12 @@ import ./rationing { Cause, Reading, Situation, Socket }
 import ./sun { Sun }
 import ./units { Demand, Energy, Sunshine }
 
-part proofs/controller
+part step_rules, proofs/controller
 
 pub data Conditions { sunshine: Sunshine, demands: PerOutlet<Demand> }
 
 // `waiting` is the outlet that outranked this one, if that was the cause.
 pub data Cutoff { cause: Cause, reading: Reading, waiting: Outlet? = none }
-
-// Whether the reading shows that the cause is true, and is the gravest one that is. A minute that
-// leaves the battery full takes nothing that's kept.
-spec fn Cutoff.is_borne_out(self) -> Bool {
-  left = @reading.charge + @reading.solar - @reading.load
-  with_reserve = min(@reading.floor + @reading.reserve, @reading.capacity)
-  with_held = min(@reading.floor + @reading.reserve + @reading.held, @reading.capacity)
-  @reading.demand > 0
-    and (@cause is :order) == (@reading.priority is :off)
-    and (@cause is :outranked) == (@waiting is not none)
-    and match @cause {
-      :order => true
-      :floor => left < @reading.floor
-      :reserve => @reading.floor <= left < with_reserve
-      :priority => with_reserve <= left < with_held
-      :outranked => with_held <= left
-    }
-}
 
 pub type Switching = cut(Cutoff) | restored
 
@@ -150,135 +132,21 @@ pub fn Controller.step(
   conditions: Conditions,
   priorities: PerOutlet<Priority>,
 ) -> Step {
-  // The battery pays for all that the outlets get, and ages only at midnight.
-  claim result.solar == (old @panel).output(conditions.sunshine)
-  claim if minute % (24 * 60) != 23 * 60 + 59 { @battery.capacity == old @battery.capacity }
-  claim @battery.charge
-    == min(old @battery.charge + result.solar - result.delivered.sum(), @battery.capacity)
-
-  // **The reserve.** If an optional outlet ran, the reserve is whole or the battery is full.
-  claim every outlet: Outlet {
-    if not outlet.is_lamp and result.delivered[Int(outlet)] > 0 {
-      5 * (@battery.charge - (old self).lighting_reserve(minute)) >= @battery.capacity
-        or @battery.charge == @battery.capacity
-    }
-  }
-
-  // **Once.** An outlet gets all that it asks for unless it's cut, and a cutoff or a restart is
-  // reported in just the minute that it happens.
-  claim every outlet: Outlet {
-    result.delivered[Int(outlet)]
-      == if @is_cut(outlet) { 0 } else { conditions.demands[Int(outlet)] }
-  }
-
-  claim every outlet: Outlet {
-    (result.switchings[Int(outlet)] is some(:cut(_)))
-      == (@is_cut(outlet) and not (old self).is_cut(outlet))
-  }
-
-  claim every outlet: Outlet {
-    (result.switchings[Int(outlet)] is some(:restored))
-      == ((old self).is_cut(outlet) and not @is_cut(outlet))
-  }
-
-  // **The reading.** Each of a cutoff's figures is of that outlet, in that minute.
-  claim every outlet: Outlet {
-    if result.switchings[Int(outlet)] is some(:cut(cutoff)) {
-      cutoff.reading.priority == priorities[Int(outlet)]
-        and cutoff.reading.demand == conditions.demands[Int(outlet)]
-        and cutoff.reading.load == load_with(outlet, conditions.demands, priorities)
-        and cutoff.reading.solar == result.solar
-        and cutoff.reading.charge == old @battery.charge
-        and cutoff.reading.capacity == old @battery.capacity
-        and cutoff.reading.floor == (old @battery.capacity + 4) / 5
-        and cutoff.reading.reserve == (old self).reserve_from(outlet, minute)
-        and cutoff.reading.held == (old self).held_from(outlet, minute, priorities)
-        and cutoff.reading.counted == (old self).outlook(minute).counted
-    }
-  }
-
-  // **The cause** agrees with that reading. If it names a waiting outlet, that one is more
-  // important, asks for power and is off.
-  claim every outlet: Outlet {
-    if result.switchings[Int(outlet)] is some(:cut(cutoff)) {
-      cutoff.is_borne_out()
-        and if cutoff.waiting is some(other) {
-          outranks(other, outlet, priorities)
-            and conditions.demands[Int(other)] > 0
-            and @is_cut(other)
-        }
-    }
-  }
-
-  // **The order.** No outlet runs while a more important one is refused, or if it's switched off.
-  claim every first: Outlet {
-    every second: Outlet {
-      if outranks(first, second, priorities) and result.delivered[Int(second)] > 0 {
-        result.delivered[Int(first)] == conditions.demands[Int(first)]
-      }
-    }
-  }
-
-  claim every outlet: Outlet {
-    if priorities[Int(outlet)] is :off { result.delivered[Int(outlet)] == 0 }
-  }
-
-  // **A reason.** An outlet is off only by an order, for want of energy, or behind a more important
-  // one that's refused. That holds for every minute that it stays off.
-  claim every outlet: Outlet {
-    if @is_cut(outlet) {
-      priorities[Int(outlet)] is :off
-        or (old self).is_short_for(outlet, minute, conditions, priorities)
-        or Outlet.all.any(other => {
-          outranks(other, outlet, priorities)
-            and conditions.demands[Int(other)] > 0
-            and @is_cut(other)
-        })
-    }
-  }
-
-  // **No needless dark.** A lamp that's refused, other than by an order or behind a more important
-  // lamp, would have left less than half an hour's load to spare.
-  claim every lamp: Outlet {
-    if lamp.is_lamp and result.delivered[Int(lamp)] < conditions.demands[Int(lamp)] {
-      load = load_with(lamp, conditions.demands, priorities)
-      left = old @battery.charge + result.solar - load
-      priorities[Int(lamp)] is :off
-        or 5 * (left - (old self).held_from(lamp, minute, priorities) - 30 * load)
-          < old @battery.capacity
-        or Outlet.all.any(other => {
-          other.is_lamp
-            and outranks(other, lamp, priorities)
-            and result.delivered[Int(other)] < conditions.demands[Int(other)]
-        })
-    }
-  }
-
-  // And an outlet that's short of energy doesn't run.
-  claim every outlet: Outlet {
-    if result.delivered[Int(outlet)] > 0 {
-      not (old self).is_short_for(outlet, minute, conditions, priorities)
-    }
-  }
-
-  // An outlet that's off remembers the priority under which it was cut, for `is_short_for`.
-  claim every outlet: Outlet {
-    if @cut_under[Int(outlet)] is some(priority) {
-      priority == ((old @cut_under)[Int(outlet)] else priorities[Int(outlet)])
-    }
-  }
-
-  // The box learns from what was asked for, whatever the priorities are and whatever is cut.
-  claim @habits.has_learned(old @habits, minute, conditions.demands)
-  claim @mornings.has_learned(old @mornings, minute, conditions.demands)
-
-  // From 08:00 until dusk, nothing changes what the lights are expected to need.
-  claim if 8 * 60 <= minute % (24 * 60) < 18 * 60 {
-    @habits == old @habits and @mornings == old @mornings
-  }
-
-  // It learns from all that the panel gave, even what was spilled.
-  claim @sun.has_learned(old @sun, minute, result.solar)
+  // step_rules.stet says what each of these means.
+  spec call = StepCall { before: old self, minute, conditions, priorities, step: result }
+  claim call.battery_pays(self)
+  claim call.keeps_the_reserve(self)
+  claim call.gives_all_or_nothing(self)
+  claim call.serves_in_order()
+  claim call.runs_only_what_it_may()
+  claim call.cuts_only_for_a_reason(self)
+  claim call.leaves_no_lamp_needlessly_dark()
+  claim call.remembers_the_priority_of_a_cut(self)
+  claim call.reports_each_switching_once(self)
+  claim call.reports_true_readings()
+  claim call.reports_true_causes(self)
+  claim call.learns_whatever_is_cut(self)
+  claim call.learns_no_needs_by_day(self)
 
   situation = @situation(minute, conditions, priorities)
 
@@ -305,7 +173,7 @@ pub fn Controller.step(
   @cut_under = per_outlet(outlet => cut_under_afterward(situation, outlet))
   prove every outlet: Outlet {
     if situation.waiting_ahead_of(outlet) is some(other) {
-      outranks(other, outlet, priorities) and conditions.demands[Int(other)] > 0 and @is_cut(other)
+      @is_waiting_ahead(other, outlet, conditions, priorities)
     }
   }
 
@@ -324,44 +192,6 @@ pub fn Controller.step(
     gauge_before: situation.battery.gauge(),
     gauge_after,
   }
-}
-
-// What an outlet asks for, together with all those that it doesn't outrank.
-spec fn load_with(
-  outlet: Outlet,
-  demands: PerOutlet<Demand>,
-  priorities: PerOutlet<Priority>,
-) -> Int {
-  Outlet.all.sum(other => if outranks(outlet, other, priorities) { 0 } else { demands[Int(other)] })
-}
-
-spec fn Controller.reserve_from(self, outlet: Outlet, minute: Minute) -> Int {
-  if outlet.is_lamp { 0 } else { @lighting_reserve(minute) }
-}
-
-// Whether running the outlet would leave the battery neither full nor with all that's kept from it.
-// One that was cut under its present priority also needs 5% of the battery to spare, unless it's a
-// lamp at 18:00. For a lamp that asks for power, 30 minutes of the load is enough too.
-spec fn Controller.is_short_for(
-  self,
-  outlet: Outlet,
-  minute: Minute,
-  conditions: Conditions,
-  priorities: PerOutlet<Priority>,
-) -> Bool {
-  load = load_with(outlet, conditions.demands, priorities)
-  left = @battery.charge + @panel.output(conditions.sunshine) - load
-  kept = @reserve_from(outlet, minute) + @held_from(outlet, minute, priorities)
-  is_lamp_at_dusk = outlet.is_lamp and minute % (24 * 60) == 18 * 60
-  spare = if @cut_under[Int(outlet)] != priorities[Int(outlet)] or is_lamp_at_dusk {
-    0
-  } else if outlet.is_lamp and conditions.demands[Int(outlet)] > 0 {
-    min(30 * load, @battery.capacity / 20)
-  } else {
-    @battery.capacity / 20
-  }
-
-  left < @battery.capacity and 5 * (left - kept - spare) < @battery.capacity
 }
 
 fn switching(situation: Situation, outlet: Outlet) -> Switching? {
