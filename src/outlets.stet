@@ -82,10 +82,10 @@ pub fn Setting.obey(edit self, order: Order, now: MinutesRun) -> Bool {
   spec is_next = order.revision == old @revision + 1
 
   claim result == (is_next or order == (old self).latest_order())
-  claim if is_next { @has_obeyed(old self, order, now) } else { self == old self }
 
-  // A late order never undoes a newer one, and a repeat doesn't start its minutes again.
-  claim if order.revision <= old @revision { self == old self }
+  // Any order but the next changes nothing. So a late one never undoes a newer one, and a repeat
+  // doesn't start its minutes again.
+  claim if is_next { @has_obeyed(old self, order, now) } else { self == old self }
 
   if order.revision - 1 != @revision { return order == @latest_order() }
   @revision = order.revision

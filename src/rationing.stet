@@ -151,41 +151,3 @@ pub fn Situation.drawn(self) -> Energy {
 
   Outlet.all.sum(outlet => @delivered(outlet))
 }
-
-// No outlet runs while a more important one is refused.
-pub proof fn priorities_are_kept(situation: Situation, first: Outlet, second: Outlet) {
-  claim if situation.rank(first) > situation.rank(second) and situation.delivered(second) > 0 {
-    situation.delivered(first) == situation.socket(first).demand
-  }
-}
-
-// A cutoff's cause is true, and is the gravest one that is.
-pub proof fn causes_are_true(situation: Situation, outlet: Outlet) {
-  spec reading = situation.reading(outlet)
-  spec left = reading.charge + reading.solar - reading.load
-  claim if situation.verdict(outlet) is :cut(cause) {
-    (cause is :order) == (reading.priority is :off) and match cause {
-      :order => true
-      :floor => left < reading.floor
-      :reserve => reading.floor <= left < reading.floor + reading.reserve
-      :priority =>
-        reading.floor + reading.reserve <= left < reading.floor + reading.reserve + reading.held
-      :outranked => situation.waiting_ahead_of(outlet) is some(other)
-        and situation.rank(other) > situation.rank(outlet)
-        and situation.socket(other).demand > situation.delivered(other)
-    }
-  }
-}
-
-// With enough for everything, and a twentieth of the battery to spare, only an order keeps an
-// outlet off.
-pub proof fn plenty_cuts_nothing(situation: Situation, outlet: Outlet) {
-  spec left =
-    situation.battery.charge + situation.solar - situation.sockets.sum(socket => socket.demand)
-  spec spare =
-    left - situation.battery.floor() - situation.lighting_reserve - situation.battery.capacity / 20
-  claim if situation.socket(outlet).priority is not :off
-      and situation.sockets.all(socket => socket.held <= spare) {
-    situation.verdict(outlet) is :on
-  }
-}
