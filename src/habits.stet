@@ -4,10 +4,9 @@ import server/store
 import ./calendar { Minute, night_hours, NightHour }
 import ./outlets { Outlet, outlet_count, per_outlet, PerOutlet }
 import ./units { Demand, Energy, watt_hour }
+import ./week { Week }
 
 part proofs/habits
-
-const nights_remembered = 7
 
 // A night with less light than this is taken for one on which nobody was at home.
 const min_light = 2 * watt_hour
@@ -67,12 +66,11 @@ spec fn light_of(night: Night) -> Int { night.hours.sum(hour => hour[0] + hour[1
 
 pub const lamps: PerOutlet<Bool> = per_outlet(outlet => outlet.is_lamp)
 
-// The oldest night comes first.
-pub type Habits { nights: [Night; nights_remembered], tonight: Night = Night {} }
+pub type Habits { nights: Week<Night>, tonight: Night = Night {} }
 
 pub Habits is store.Row
 
-pub fn Habits.new() -> Habits { Habits { nights: [factory_night(); nights_remembered] } }
+pub fn Habits.new() -> Habits { Habits { nights: week.all_like(factory_night()) } }
 
 pub fn Habits.observe(edit self, minute: Minute, demands: PerOutlet<Demand>) {
   claim @has_learned(old self, minute, demands)
@@ -119,9 +117,7 @@ spec fn is_one_minute_on(
 // A dim night is forgotten, so that a family back from a week away still has a reserve.
 fn Habits.end_night(edit self) {
   night = replace(edit @tonight, Night {})
-  if night.light() < min_light { return }
-  for index in 1..nights_remembered { @nights[index - 1] = @nights[index] }
-  @nights[nights_remembered - 1] = night
+  if night.light() >= min_light { week.remember(edit @nights, night) }
 }
 
 // The energy to keep for some outlets from now, which is in the hour `from`, until dawn. It has a
@@ -129,13 +125,7 @@ fn Habits.end_night(edit self) {
 pub fn Habits.need(self, counted: PerOutlet<Bool>, from: NightHour) -> Energy {
   claim @is_usual_need(result, counted, from)
 
-  var needs: [Energy; nights_remembered] = [0; nights_remembered]
-  for index, night in @nights { needs[index] = night.need(counted, from, @tonight) }
-  prove every index in 0..nights_remembered {
-    needs[index] == still_to_come(@nights[index], counted, from, @tonight)
-  }
-
-  usual_need(needs)
+  week.usual_need(@nights, night => night.need(counted, from, @tonight))
 }
 
 // The same for the lamps, whose light stays reserved if it wasn't used in its usual hours.
@@ -143,26 +133,12 @@ pub fn Habits.lighting_need(self, from: NightHour) -> Energy {
   claim @is_usual_lighting_need(result, from)
 
   asked_tonight = @tonight.light()
-  var needs: [Energy; nights_remembered] = [0; nights_remembered]
-  for index, night in @nights {
-    needs[index] = max(night.need(lamps, from, @tonight), night.light() - asked_tonight)
-  }
-
-  prove every index in 0..nights_remembered {
-    needs[index] == light_to_come(@nights[index], from, @tonight)
-  }
-
-  usual_need(needs)
+  week.usual_need(@nights, night => {
+    max(night.need(lamps, from, @tonight), night.light() - asked_tonight)
+  })
 }
 
-// The second highest of a week's needs, plus a tenth.
-pub fn usual_need(needs: [Energy; nights_remembered]) -> Energy {
-  usual = second_highest(needs)
-  usual + usual / 10
-}
-
-// Whether `kept` would see some outlets through to dawn, with a tenth to spare, on six of the seven
-// nights, and is no more than that takes.
+// Whether `kept` is what some outlets usually need until dawn, going by the hour.
 pub spec fn Habits.is_usual_need(
   self,
   kept: Int,
@@ -170,16 +146,13 @@ pub spec fn Habits.is_usual_need(
   from: NightHour,
 ) -> Bool {
   opaque
-  @nights.count(night => with_a_tenth(still_to_come(night, counted, from, @tonight)) <= kept) >= 6
-    and @nights.count(night => with_a_tenth(still_to_come(night, counted, from, @tonight)) < kept)
-      < 6
+  week.is_usual_need(kept, @nights, night => still_to_come(night, counted, from, @tonight))
 }
 
 // The same for the lamps, whose need on each night is `light_to_come`.
 pub spec fn Habits.is_usual_lighting_need(self, kept: Int, from: NightHour) -> Bool {
   opaque
-  @nights.count(night => with_a_tenth(light_to_come(night, from, @tonight)) <= kept) >= 6
-    and @nights.count(night => with_a_tenth(light_to_come(night, from, @tonight)) < kept) < 6
+  week.is_usual_need(kept, @nights, night => light_to_come(night, from, @tonight))
 }
 
 spec fn light_to_come(night: Night, from: NightHour, tonight: Night) -> Int {
@@ -193,19 +166,3 @@ pub spec fn Habits.is_usual_light(self, light: Int) -> Bool {
 }
 
 pub spec fn Habits.light_tonight(self) -> Int { light_of(@tonight) }
-
-spec fn with_a_tenth(need: Int) -> Int { need * 11 / 10 }
-
-// One party doesn't change what's usual, but a second one does.
-fn second_highest(needs: [Energy; nights_remembered]) -> Energy {
-  claim needs.count(need => need > result) <= 1
-  claim needs.count(need => need >= result) >= 2
-
-  var highest: Energy = 0, second: Energy = 0
-  for need in needs {
-    second = max(second, min(need, highest))
-    highest = max(highest, need)
-  }
-
-  second
-}

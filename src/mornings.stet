@@ -5,8 +5,7 @@ import ./calendar { Minute, morning_hours, MorningHour }
 import ./habits
 import ./outlets { outlet_count, PerOutlet }
 import ./units { Demand, Energy }
-
-const mornings_remembered = 7
+import ./week { Week }
 
 // What each lamp asked for in each hour. The other outlets stay at 0.
 data Morning { hours: [PerOutlet<Energy>; morning_hours] = [[0; outlet_count]; morning_hours] }
@@ -30,11 +29,7 @@ spec fn still_to_come(morning: Morning, from: MorningHour, today: Morning) -> In
   }))
 }
 
-// The oldest morning comes first.
-pub type Mornings {
-  past: [Morning; mornings_remembered] = [Morning {}; mornings_remembered],
-  today: Morning = Morning {},
-}
+pub type Mornings { past: Week<Morning> = week.all_like(Morning {}), today: Morning = Morning {} }
 
 pub Mornings is store.Row
 
@@ -48,10 +43,7 @@ pub fn Mornings.observe(edit self, minute: Minute, demands: PerOutlet<Demand>) {
     if habits.lamps[index] { @today.hours[hour][index] += demand }
   }
 
-  if calendar.ends_morning(minute) {
-    for index in 1..mornings_remembered { @past[index - 1] = @past[index] }
-    @past[mornings_remembered - 1] = replace(edit @today, Morning {})
-  }
+  if calendar.ends_morning(minute) { week.remember(edit @past, replace(edit @today, Morning {})) }
 }
 
 // Whether these are the mornings `before`, with what the lamps asked for in one minute added to
@@ -104,13 +96,7 @@ pub fn Mornings.need_left(self, minute: Minute) -> Energy {
 fn Mornings.need(self, from: MorningHour, today: Morning) -> Energy {
   claim @is_usual_need(result, from, today)
 
-  var needs: [Energy; mornings_remembered] = [0; mornings_remembered]
-  for index, morning in @past { needs[index] = morning.need(from, today) }
-  prove every index in 0..mornings_remembered {
-    needs[index] == still_to_come(@past[index], from, today)
-  }
-
-  habits.usual_need(needs)
+  week.usual_need(@past, morning => morning.need(from, today))
 }
 
 pub spec fn Mornings.is_usual_whole(self, kept: Int) -> Bool { @is_usual_need(kept, 0, Morning {}) }
@@ -123,10 +109,8 @@ pub spec fn Mornings.is_usual_rest(self, kept: Int, minute: Minute) -> Bool {
   }
 }
 
-// Whether `kept` would see the lamps through to 08:00, with a tenth to spare, on six of the seven
-// mornings, and is no more than that takes.
+// Whether `kept` is what the lamps usually need from that hour until 08:00.
 spec fn Mornings.is_usual_need(self, kept: Int, from: MorningHour, today: Morning) -> Bool {
   opaque
-  @past.count(morning => still_to_come(morning, from, today) * 11 / 10 <= kept) >= 6
-    and @past.count(morning => still_to_come(morning, from, today) * 11 / 10 < kept) < 6
+  week.is_usual_need(kept, @past, morning => still_to_come(morning, from, today))
 }

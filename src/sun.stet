@@ -4,8 +4,7 @@ import server/store
 import ./calendar { day_hours, DayHour, Minute }
 import ./panel
 import ./units { Energy }
-
-const days_remembered = 7
+import ./week { Week }
 
 // What the panel gave in each hour.
 data Daylight { hours: [Energy; day_hours] = [0; day_hours] }
@@ -17,11 +16,7 @@ fn Daylight.after(self, hour: DayHour, minute: Minute) -> Energy {
   @hours[hour] * (59 - minute % 60) / 60 + @hours[hour + 1..].sum()
 }
 
-// The oldest day comes first.
-pub type Sun {
-  past: [Daylight; days_remembered] = [Daylight {}; days_remembered],
-  today: Daylight = Daylight {},
-}
+pub type Sun { past: Week<Daylight> = week.all_like(Daylight {}), today: Daylight = Daylight {} }
 
 pub Sun is store.Row
 
@@ -32,10 +27,7 @@ pub fn Sun.observe(edit self, minute: Minute, solar: panel.Output) {
 
   hour = calendar.day_hour(minute) else return
   @today.hours[hour] += solar
-  if calendar.ends_daylight(minute) {
-    for index in 1..days_remembered { @past[index - 1] = @past[index] }
-    @past[days_remembered - 1] = replace(edit @today, Daylight {})
-  }
+  if calendar.ends_daylight(minute) { week.remember(edit @past, replace(edit @today, Daylight {})) }
 }
 
 // Whether these are the days `before`, with what the panel gave in one minute added to that hour of
@@ -62,8 +54,7 @@ pub fn Sun.counted(self, minute: Minute) -> Energy {
   claim @is_counted(result, minute)
 
   hour = calendar.day_hour(minute) else return 0
-  var gave: [Energy; days_remembered] = [0; days_remembered]
-  for index, day in @past { gave[index] = day.after(hour, minute) }
+  gave = week.figures(@past, day => day.after(hour, minute))
   least = gave.min() else panic("seven days are remembered")
   least * 3 / 4
 }

@@ -6,7 +6,7 @@ pub proof fn unused_light_is_kept(habits: Habits, kept: Int, from: NightHour, li
   claim kept >= light - habits.light_tonight()
 
   prove every night in habits.nights {
-    with_a_tenth(light_to_come(night, from, habits.tonight))
+    week.with_a_tenth(light_to_come(night, from, habits.tonight))
       >= light_of(night) - habits.light_tonight()
   }
 }
@@ -21,5 +21,13 @@ pub proof fn light_adds_up(
   claim if minute % (24 * 60) < 5 * 60 + 59 or minute % (24 * 60) >= 18 * 60 {
     after.nights == before.nights
       and after.light_tonight() == before.light_tonight() + demands[0] + demands[1]
+  }
+}
+
+pub proof fn no_outlets_need_nothing(habits: Habits, kept: Int, from: NightHour) {
+  claim if habits.is_usual_need(kept, [false; outlet_count], from) { kept == 0 }
+
+  prove every night in habits.nights {
+    still_to_come(night, [false; outlet_count], from, habits.tonight) == 0
   }
 }
