@@ -2,7 +2,7 @@
 // delivered, or each cutoff would teach the box that less is needed.
 import server/store
 import ./calendar { Minute, night_hours, NightHour }
-import ./outlets { Outlet, outlet_count, per_outlet, PerOutlet }
+import ./outlets { for_both_lamps, lamps, Outlet, outlet_count, per_outlet, PerOutlet }
 import ./units { Demand, Energy, watt_hour }
 import ./week { Week }
 
@@ -26,13 +26,13 @@ fn factory_night() -> Night {
 
 // What's still to come if tonight goes as this night did. Leaving out what's been used of this hour
 // makes the need fall smoothly. In hourly steps, it would switch outlets back on every hour.
-fn Night.need(self, counted: PerOutlet<Bool>, from: NightHour, tonight: Night) -> Energy {
-  claim result == still_to_come(self, counted, from, tonight)
+fn Night.need(self, included: PerOutlet<Bool>, from: NightHour, tonight: Night) -> Energy {
+  claim result == still_to_come(self, included, from, tonight)
 
   var total: Energy = 0
   for hour in from..night_hours {
     for index, energy in @hours[hour] {
-      if counted[index] { total += max(energy - tonight.hours[hour][index], 0) }
+      if included[index] { total += max(energy - tonight.hours[hour][index], 0) }
     }
   }
 
@@ -41,13 +41,13 @@ fn Night.need(self, counted: PerOutlet<Bool>, from: NightHour, tonight: Night) -
 
 spec fn still_to_come(
   night: Night,
-  counted: PerOutlet<Bool>,
+  included: PerOutlet<Bool>,
   from: NightHour,
   tonight: Night,
 ) -> Int {
   opaque
   range_list(from, night_hours).sum(hour => range_list(0, outlet_count).sum(index => {
-    if counted[index] {
+    if included[index] {
       max(night.hours[hour][index] - tonight.hours[hour][index], 0)
     } else {
       0
@@ -62,9 +62,7 @@ fn Night.light(self) -> Energy {
   @hours.sum(hour => hour[Int(Outlet.lamp1)] + hour[Int(Outlet.lamp2)])
 }
 
-spec fn light_of(night: Night) -> Int { night.hours.sum(hour => hour[0] + hour[1]) }
-
-pub const lamps: PerOutlet<Bool> = per_outlet(outlet => outlet.is_lamp)
+spec fn light_of(night: Night) -> Int { night.hours.sum(hour => for_both_lamps(hour)) }
 
 pub type Habits { nights: Week<Night>, tonight: Night = Night {} }
 
@@ -91,7 +89,7 @@ pub spec fn Habits.has_learned(
   opaque
   if minute % (24 * 60) != 5 * 60 + 59 {
     @nights == before.nights and is_one_minute_on(@tonight, before.tonight, minute, demands)
-  } else if light_of(before.tonight) + demands[0] + demands[1] < 2 * watt_hour {
+  } else if light_of(before.tonight) + for_both_lamps(demands) < 2 * watt_hour {
     @tonight == Night {} and @nights == before.nights
   } else {
     @tonight == Night {}
@@ -120,12 +118,12 @@ fn Habits.end_night(edit self) {
   if night.light() >= min_light { week.remember(edit @nights, night) }
 }
 
-// The energy to keep for some outlets from now, which is in the hour `from`, until dawn. It has a
-// tenth to spare.
-pub fn Habits.need(self, counted: PerOutlet<Bool>, from: NightHour) -> Energy {
-  claim @is_usual_need(result, counted, from)
+// The energy to keep for the `included` outlets from now, which is in the hour `from`, until dawn.
+// It has a tenth to spare.
+pub fn Habits.need(self, included: PerOutlet<Bool>, from: NightHour) -> Energy {
+  claim @is_usual_need(result, included, from)
 
-  week.usual_need(@nights, night => night.need(counted, from, @tonight))
+  week.usual_need(@nights, night => night.need(included, from, @tonight))
 }
 
 // The same for the lamps, whose light stays reserved if it wasn't used in its usual hours.
@@ -138,15 +136,15 @@ pub fn Habits.lighting_need(self, from: NightHour) -> Energy {
   })
 }
 
-// Whether `kept` is what some outlets usually need until dawn, going by the hour.
+// Whether `kept` is what the `included` outlets usually need until dawn, going by the hour.
 pub spec fn Habits.is_usual_need(
   self,
   kept: Int,
-  counted: PerOutlet<Bool>,
+  included: PerOutlet<Bool>,
   from: NightHour,
 ) -> Bool {
   opaque
-  week.is_usual_need(kept, @nights, night => still_to_come(night, counted, from, @tonight))
+  week.is_usual_need(kept, @nights, night => still_to_come(night, included, from, @tonight))
 }
 
 // The same for the lamps, whose need on each night is `light_to_come`.

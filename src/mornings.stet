@@ -2,8 +2,7 @@
 // for.
 import server/store
 import ./calendar { Minute, morning_hours, MorningHour }
-import ./habits
-import ./outlets { outlet_count, PerOutlet }
+import ./outlets { lamps, Outlet, outlet_count, PerOutlet }
 import ./units { Demand, Energy }
 import ./week { Week }
 
@@ -40,7 +39,7 @@ pub fn Mornings.observe(edit self, minute: Minute, demands: PerOutlet<Demand>) {
 
   hour = calendar.morning_hour(minute) else return
   for index, demand in demands {
-    if habits.lamps[index] { @today.hours[hour][index] += demand }
+    if lamps[index] { @today.hours[hour][index] += demand }
   }
 
   if calendar.ends_morning(minute) { week.remember(edit @past, replace(edit @today, Morning {})) }
@@ -72,8 +71,9 @@ spec fn is_one_minute_on(
 ) -> Bool {
   every hour in 0..morning_hours {
     every index in 0..outlet_count {
+      is_lamp = index == Int(Outlet.lamp1) or index == Int(Outlet.lamp2)
       after.hours[hour][index] - before.hours[hour][index]
-        == if 6 + hour == minute / 60 % 24 and index < 2 { demands[index] } else { 0 }
+        == if 6 + hour == minute / 60 % 24 and is_lamp { demands[index] } else { 0 }
     }
   }
 }

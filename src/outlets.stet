@@ -24,6 +24,13 @@ pub fn per_outlet<T: Plain>(value: fn(Outlet) -> T) -> PerOutlet<T> {
 
 expect per_outlet(outlet => outlet) == Outlet.all
 
+pub const lamps: PerOutlet<Bool> = per_outlet(outlet => outlet.is_lamp)
+
+// The claims name the two lamps, where the code may go by `is_lamp`.
+pub spec fn for_both_lamps(amounts: [Int]) -> Int {
+  amounts[Int(Outlet.lamp1)] + amounts[Int(Outlet.lamp2)]
+}
+
 pub type Priority = off | low | normal | high
 
 // The higher the rank, the later an outlet is cut.

@@ -67,6 +67,10 @@ pub fn counted_sun_refills_the_reserve(
     or box.battery.charge == box.battery.capacity
 }
 
+// The lamps' places in a `PerOutlet`.
+const lamp1 = Int(Outlet.lamp1)
+const lamp2 = Int(Outlet.lamp2)
+
 // **The lights last.** If the reserve is whole at dusk and the lamps share a priority that isn't
 // `off`, they get all that they ask for, at any hours, until that comes to more than a usual
 // night's `light`. The battery has to be able to hold that much above its floor.
@@ -91,9 +95,12 @@ pub fn a_usual_nights_light_lasts(
     invariant asked >= 0 and 5 * (box.battery.charge - (light - asked)) >= box.battery.capacity
     invariant if elapsed > 0 { not box.is_cut(:lamp1) and not box.is_cut(:lamp2) }
 
-    if given.priorities[0] != given.priorities[1] or given.priorities[0] is :off { return true }
+    if given.priorities[lamp1] != given.priorities[lamp2] or given.priorities[lamp1] is :off {
+      return true
+    }
+
     demands = given.conditions.demands
-    asked += demands[0] + demands[1]
+    asked += demands[lamp1] + demands[lamp2]
     if asked > light { return true }
 
     if given.is_wiped { box.wipe_panel() }
@@ -109,7 +116,10 @@ pub fn a_usual_nights_light_lasts(
     step = box.step(minute, given.conditions, given.priorities)
     prove not box.is_cut(:lamp1) and not box.is_cut(:lamp2)
     proof habits.light_adds_up(box.habits, before.habits, minute, demands)
-    if step.delivered[0] < demands[0] or step.delivered[1] < demands[1] { return false }
+    if step.delivered[lamp1] < demands[lamp1] or step.delivered[lamp2] < demands[lamp2] {
+      return false
+    }
+
     if 5 * light > 4 * box.battery.capacity { return true }
   }
 
@@ -130,7 +140,7 @@ proof fn equal_lamps_hold_nothing(
   minute: Minute,
   priorities: PerOutlet<Priority>,
 ) {
-  require priorities[0] == priorities[1]
+  require priorities[lamp1] == priorities[lamp2]
   claim box.held_from(:lamp1, minute, priorities) == 0
   claim box.held_from(:lamp2, minute, priorities) == 0
 

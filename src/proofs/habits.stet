@@ -20,7 +20,7 @@ pub proof fn light_adds_up(
   require after.has_learned(before, minute, demands)
   claim if minute % (24 * 60) < 5 * 60 + 59 or minute % (24 * 60) >= 18 * 60 {
     after.nights == before.nights
-      and after.light_tonight() == before.light_tonight() + demands[0] + demands[1]
+      and after.light_tonight() == before.light_tonight() + for_both_lamps(demands)
   }
 }
 
