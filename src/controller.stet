@@ -15,6 +15,8 @@ part step_rules, proofs/controller
 
 pub data Conditions { sunshine: Sunshine, demands: PerOutlet<Demand> }
 
+pub const idle = Conditions { sunshine: 0, demands: [0; outlet_count] }
+
 // `waiting` is the outlet that outranked this one, if that was the cause.
 pub data Cutoff { cause: Cause, reading: Reading, waiting: Outlet? = none }
 
@@ -85,14 +87,38 @@ spec fn dark_hours_gone(minute: Minute) -> NightHour {
   if hour < 6 { hour + 6 } else { max(hour - 18, 0) }
 }
 
-// What's kept from an outlet for those of its own kind that have a higher priority.
-pub fn Controller.held_from(
+// All that the outlets are judged by in one minute. STATUS and WHY take their figures from it too.
+pub fn Controller.situation(
+  self,
+  minute: Minute,
+  conditions: Conditions,
+  priorities: PerOutlet<Priority>,
+) -> Situation {
+  outlook = @outlook(minute)
+  Situation {
+    battery: @battery,
+    solar: @panel.output(conditions.sunshine),
+    lighting_reserve: outlook.reserve(),
+    sockets: per_outlet(outlet => Socket {
+      priority: priorities[Int(outlet)],
+      demand: conditions.demands[Int(outlet)],
+      held: @held_from(outlet, outlook, minute, priorities),
+      cut_under: @cut_under[Int(outlet)],
+    }),
+    is_dusk: calendar.begins_night(minute),
+    counted: outlook.counted,
+  }
+}
+
+// What's kept from an outlet for those of its own kind that have a higher priority. It takes the
+// minute's outlook so that that's worked out once, and not for each outlet.
+fn Controller.held_from(
   self,
   outlet: Outlet,
+  outlook: Outlook,
   minute: Minute,
   priorities: PerOutlet<Priority>,
 ) -> Energy {
-  spec outlook = @outlook(minute)
   spec for_lights = if outlet.is_lamp {
     0
   } else {
@@ -102,7 +128,7 @@ pub fn Controller.held_from(
   claim result
     == max(@need_ahead_of(outlet, minute, priorities) - (outlook.counted - for_lights), 0)
 
-  @outlook(minute).held(outlet, @need_ahead_of(outlet, minute, priorities))
+  outlook.held(outlet, @need_ahead_of(outlet, minute, priorities))
 }
 
 // What those outlets usually need in the dark that's still to come.
@@ -152,10 +178,7 @@ pub fn Controller.step(
 
   // These steps, and the one about a waiting outlet, prove that an outlet is off for a reason.
   prove situation.is_dusk == (minute % (24 * 60) == 18 * 60)
-  prove every outlet: Outlet {
-    situation.reading(outlet).load == load_with(outlet, conditions.demands, priorities)
-  }
-
+  proof loads_agree(situation, conditions.demands, priorities)
   prove every outlet: Outlet {
     if situation.verdict(outlet) is not :on and situation.waiting_ahead_of(outlet) is none {
       priorities[Int(outlet)] is :off or @is_short_for(outlet, minute, conditions, priorities)
@@ -164,7 +187,7 @@ pub fn Controller.step(
 
   drawn = situation.drawn()
   delivered = per_outlet(outlet => situation.delivered(outlet))
-  prove drawn == delivered.sum()  // This makes the proof of the first claim quick.
+  proof drawn_is_delivered(situation, delivered)  // This makes the proof of `battery_pays` quick.
   @battery.run(situation.solar, drawn)
   gauge_after = @battery.gauge()
   @discharged_today += max(drawn - situation.solar, 0)
@@ -212,27 +235,5 @@ fn cut_under_afterward(situation: Situation, outlet: Outlet) -> Priority? {
     :on => none
     :cut(_) => socket.priority
     :still_off => socket.cut_under
-  }
-}
-
-fn Controller.situation(
-  self,
-  minute: Minute,
-  conditions: Conditions,
-  priorities: PerOutlet<Priority>,
-) -> Situation {
-  outlook = @outlook(minute)
-  Situation {
-    battery: @battery,
-    solar: @panel.output(conditions.sunshine),
-    lighting_reserve: outlook.reserve(),
-    sockets: per_outlet(outlet => Socket {
-      priority: priorities[Int(outlet)],
-      demand: conditions.demands[Int(outlet)],
-      held: outlook.held(outlet, @need_ahead_of(outlet, minute, priorities)),
-      cut_under: @cut_under[Int(outlet)],
-    }),
-    is_dusk: calendar.begins_night(minute),
-    counted: outlook.counted,
   }
 }

@@ -211,7 +211,7 @@ test "one lamp goes off early enough for a lamp of a higher priority to last unt
   for _ in 0..2 { _ = controller.live(uses, priorities: priorities) }
 
   // 66 Wh is held at dusk, and the other 126 Wh would last about 4 hours 15 minutes.
-  expect controller.held_from(second, dusk, priorities) == 66 * watt_hour
+  expect controller.situation(dusk, idle, priorities).socket(second).held == 66 * watt_hour
   expect controller.live(uses, priorities: priorities) == [(second, "22:15", :priority)]
 }
 

@@ -3,20 +3,12 @@ import ./calendar
 import ./controller { Cutoff }
 import ./cutoffs { Entry }
 import ./health { Health }
-import ./outlets { Outlet, Priority }
-import ./units { Energy, format_energy, format_power }
+import ./outlets { Outlet }
+import ./rationing { Reading }
+import ./units { format_energy, format_power }
 
-// What STATUS shows of the battery and of one outlet.
-pub data Present {
-  priority: Priority,
-  charge: Energy,
-  floor: Energy,
-  reserve: Energy,
-  held: Energy,
-}
-
-// `health` is as of the cutoff.
-pub fn explain(outlet: Outlet, entry: Entry, health: Health, now: Present) -> List<Text> {
+// `health` is as of the cutoff, and `now` is the outlet's reading at present.
+pub fn explain(outlet: Outlet, entry: Entry, health: Health, now: Reading) -> List<Text> {
   reading = entry.cutoff.reading
   var lines: List<Text> = [
     "The {outlet.name} outlet was cut at {calendar.format(entry.at)}, {reason(entry.cutoff)}",
@@ -59,14 +51,16 @@ pub fn explain(outlet: Outlet, entry: Entry, health: Health, now: Present) -> Li
   lines
 }
 
-fn what_is_kept(outlet: Outlet, now: Present) -> Text {
-  has = "The battery now has {format_energy(now.charge)} Wh"
-  if outlet.is_lamp {
-    "{has}, and keeps {format_energy(now.floor + now.held)} Wh from this outlet."
+fn what_is_kept(outlet: Outlet, now: Reading) -> Text {
+  kept = now.floor + now.reserve + now.held
+  ending = if outlet.is_lamp {
+    "."
   } else {
-    "{has}, and keeps {format_energy(now.floor + now.reserve + now.held)} Wh from this outlet, "
-      + "including {format_energy(now.reserve)} Wh for the lights."
+    ", including {format_energy(now.reserve)} Wh for the lights."
   }
+
+  "The battery now has {format_energy(now.charge)} Wh, and keeps {format_energy(kept)} Wh "
+    + "from this outlet{ending}"
 }
 
 fn reason(cutoff: Cutoff) -> Text {

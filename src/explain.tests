@@ -1,7 +1,7 @@
 import time
 import ./battery
 import ./health { BatteryEvidence, PanelEvidence }
-import ./rationing { Cause, Reading }
+import ./rationing { Cause }
 import ./units { Energy, watt, watt_hour }
 
 fn explain_with(
@@ -31,7 +31,7 @@ fn explain_with(
       back: 120,
     },
     health,
-    Present { priority: :low, charge: 0, floor: 0, reserve: 0, held: 0 },
+    now: reading,
   )
 }
 

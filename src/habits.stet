@@ -72,6 +72,7 @@ pub fn Habits.new() -> Habits { Habits { nights: week.all_like(factory_night()) 
 
 pub fn Habits.observe(edit self, minute: Minute, demands: PerOutlet<Demand>) {
   claim @has_learned(old self, minute, demands)
+  claim if 6 <= minute / 60 % 24 < 18 { self == old self }
 
   hour = calendar.night_hour(minute) else return
   for index, demand in demands { @tonight.hours[hour][index] += demand }

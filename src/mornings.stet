@@ -36,6 +36,7 @@ pub fn Mornings.new() -> Mornings { Mornings {} }
 
 pub fn Mornings.observe(edit self, minute: Minute, demands: PerOutlet<Demand>) {
   claim @has_learned(old self, minute, demands)
+  claim if not (6 <= minute / 60 % 24 < 8) { self == old self }
 
   hour = calendar.morning_hour(minute) else return
   for index, demand in demands {

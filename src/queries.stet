@@ -2,12 +2,14 @@
 import time
 import ./battery { full_gauge }
 import ./calendar { Minute }
+import ./controller { idle }
 import ./cutoffs { Entry }
-import ./explain { explain, Present }
+import ./explain { explain }
 import ./health { BatteryEvidence, PanelEvidence }
 import ./history { Day }
 import ./outlets { Outlet }
 import ./protocol { Query }
+import ./rationing { Situation }
 import ./state { State }
 import ./units { format_energy, format_power }
 
@@ -44,17 +46,21 @@ pub fn lapse_fields(state: State, outlet: Outlet) -> Text {
 // Until the clock is set, replies show what the box would keep at noon.
 fn minute_shown(state: State) -> Minute { state.clock() else (12 * 60) }
 
+// What the box has and keeps now. None of that depends on the next minute's sun or usage.
+fn present(state: State) -> Situation {
+  state.controller.situation(minute_shown(state), idle, state.priorities())
+}
+
 fn status(state: State) -> Text {
-  controller = state.controller
-  battery = controller.battery
-  minute = minute_shown(state)
+  now = present(state)
+  battery = now.battery
   var reply = "OK {clock_field(state)} charge={format_energy(battery.charge)}"
     + " capacity={format_energy(battery.capacity)} floor={format_energy(battery.floor())}"
-    + " reserve={format_energy(controller.lighting_reserve(minute))}"
+    + " reserve={format_energy(now.lighting_reserve)}"
   for outlet in Outlet.all {
-    held = controller.held_from(outlet, minute, state.priorities())
-    reply.add("\n{outlet.name} power={if controller.is_cut(outlet) { "cut" } else { "on" }}")
-    reply.add(" {setting_fields(state, outlet)} held={format_energy(held)}")
+    power = if state.controller.is_cut(outlet) { "cut" } else { "on" }
+    reply.add("\n{outlet.name} power={power}")
+    reply.add(" {setting_fields(state, outlet)} held={format_energy(now.socket(outlet).held)}")
     reply.add(lapse_fields(state, outlet))
   }
 
@@ -106,20 +112,8 @@ fn why(state: State, outlet: Outlet, through: Minute) -> Text {
   // For a cutoff that was saved without its evidence, the nearest thing is that of its whole day.
   found = state.cutoffs.evidence_at(entry.at)
     else health.examine(state.history, calendar.date_of(entry.at))
-  lines = explain(outlet, entry, found, present(state, outlet))
+  lines = explain(outlet, entry, found, present(state).reading(outlet))
   "OK cause={entry.cutoff.cause.name}\n{lines.join("\n")}"
-}
-
-fn present(state: State, outlet: Outlet) -> Present {
-  controller = state.controller
-  minute = minute_shown(state)
-  Present {
-    priority: state.priority(outlet),
-    charge: controller.battery.charge,
-    floor: controller.battery.floor(),
-    reserve: controller.lighting_reserve(minute),
-    held: controller.held_from(outlet, minute, state.priorities()),
-  }
 }
 
 fn history_page(state: State, through: time.Date) -> Text {

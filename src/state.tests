@@ -1,6 +1,6 @@
 import ./calendar { last_minute }
-import ./controller { Conditions }
-import ./explain { explain, Present }
+import ./controller { Conditions, idle }
+import ./explain { explain }
 import ./queries
 import ./units { format_energy, watt }
 
@@ -114,7 +114,8 @@ fn State.ended_order_line(self, outlet: Outlet) -> Text {
   minute = @clock() else panic("it has been fed")
   battery = @controller.battery
   reserve = if outlet.is_lamp { 0 } else { @controller.lighting_reserve(minute) }
-  kept = battery.floor() + reserve + @controller.held_from(outlet, minute, @priorities())
+  held = @controller.situation(minute, idle, @priorities()).socket(outlet).held
+  kept = battery.floor() + reserve + held
   "That order no longer holds. The battery now has {format_energy(battery.charge)} Wh, and keeps "
     + "{format_energy(kept)} Wh from this outlet"
     + if outlet.is_lamp { "." } else { ", including {format_energy(reserve)} Wh for the lights." }
@@ -157,8 +158,6 @@ test "WHY blames an order alone only if it still holds, or the outlet came back"
   }
 }
 
-const idle = Conditions { sunshine: 0, demands: [0; 6] }
-
 data Spell { minutes: Length, is_sunny: Bool, is_wiped: Bool, tv: Watts }
 
 test "a cutoff is explained with the evidence that there was then, whatever happens later" (
@@ -191,11 +190,11 @@ test "a cutoff is explained with the evidence that there was then, whatever happ
     }
   }
 
-  now = Present { priority: :normal, charge: 0, floor: 0, reserve: 0, held: 0 }
+  // The television has had no order, so its present figures make no difference.
   for (minute, evidence) in seen {
     entry = state.cutoffs.latest(:tv, minute, 1)[0]
     expect queries.answer(state, :why(:tv, minute), room: 1000)
-      .ends_with(explain(:tv, entry, evidence, now).join("\n"))
+      .ends_with(explain(:tv, entry, evidence, now: entry.cutoff.reading).join("\n"))
   }
 }
 

@@ -18,11 +18,16 @@ spec fn StepCall.got(self, outlet: Outlet) -> Int { @step.delivered[Int(outlet)]
 
 spec fn StepCall.priority(self, outlet: Outlet) -> Priority { @priorities[Int(outlet)] }
 
+spec fn StepCall.held_from(self, outlet: Outlet) -> Int {
+  @before.held_from(outlet, @before.outlook(@minute), @minute, @priorities)
+}
+
 // ## The battery
 
 // The battery pays for all that the outlets get, and ages only at midnight.
 spec fn StepCall.battery_pays(self, after: Controller) -> Bool {
   @step.solar == @before.panel.output(@conditions.sunshine)
+    and after.battery.capacity <= @before.battery.capacity
     and (@minute % (24 * 60) == 23 * 60 + 59 or after.battery.capacity == @before.battery.capacity)
     and after.battery.charge
       == min(@before.battery.charge + @step.solar - @step.delivered.sum(), after.battery.capacity)
@@ -89,8 +94,7 @@ spec fn StepCall.leaves_no_lamp_needlessly_dark(self) -> Bool {
       load = load_with(lamp, @conditions.demands, @priorities)
       left = @before.battery.charge + @step.solar - load
       @priority(lamp) is :off
-        or 5 * (left - @before.held_from(lamp, @minute, @priorities) - 30 * load)
-          < @before.battery.capacity
+        or 5 * (left - @held_from(lamp) - 30 * load) < @before.battery.capacity
         or Outlet.all.any(other => {
           other.is_lamp and outranks(other, lamp, @priorities) and @got(other) < @asked(other)
         })
@@ -130,7 +134,7 @@ spec fn StepCall.reports_true_readings(self) -> Bool {
         and cutoff.reading.capacity == @before.battery.capacity
         and cutoff.reading.floor == (@before.battery.capacity + 4) / 5
         and cutoff.reading.reserve == @before.reserve_from(outlet, @minute)
-        and cutoff.reading.held == @before.held_from(outlet, @minute, @priorities)
+        and cutoff.reading.held == @held_from(outlet)
         and cutoff.reading.counted == @before.outlook(@minute).counted
     }
   }
@@ -203,7 +207,7 @@ spec fn Controller.is_short_for(
 ) -> Bool {
   load = load_with(outlet, conditions.demands, priorities)
   left = @battery.charge + @panel.output(conditions.sunshine) - load
-  kept = @reserve_from(outlet, minute) + @held_from(outlet, minute, priorities)
+  kept = @reserve_from(outlet, minute) + @held_from(outlet, @outlook(minute), minute, priorities)
   is_lamp_at_dusk = outlet.is_lamp and minute % (24 * 60) == 18 * 60
   spare = if @cut_under[Int(outlet)] != priorities[Int(outlet)] or is_lamp_at_dusk {
     0

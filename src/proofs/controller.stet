@@ -110,11 +110,12 @@ pub fn a_usual_nights_light_lasts(
     // leaves the reserve, which has all of that.
     spec before = box
     proof reserve_has_the_unused_light(box, minute, light)
-    proof equal_lamps_hold_nothing(box, minute, given.priorities)
-    prove not box.is_short_for(:lamp1, minute, given.conditions, given.priorities)
-    prove not box.is_short_for(:lamp2, minute, given.conditions, given.priorities)
+    proof lamps_are_not_short(box, minute, given.conditions, given.priorities)
     step = box.step(minute, given.conditions, given.priorities)
     prove not box.is_cut(:lamp1) and not box.is_cut(:lamp2)
+    prove step.delivered.sum() == outlets.for_both_lamps(demands)
+      or 5 * (box.battery.charge - before.lighting_reserve(minute)) >= box.battery.capacity
+      or box.battery.charge == box.battery.capacity
     proof habits.light_adds_up(box.habits, before.habits, minute, demands)
     if step.delivered[lamp1] < demands[lamp1] or step.delivered[lamp2] < demands[lamp2] {
       return false
@@ -141,8 +142,8 @@ proof fn equal_lamps_hold_nothing(
   priorities: PerOutlet<Priority>,
 ) {
   require priorities[lamp1] == priorities[lamp2]
-  claim box.held_from(:lamp1, minute, priorities) == 0
-  claim box.held_from(:lamp2, minute, priorities) == 0
+  claim box.held_from(:lamp1, box.outlook(minute), minute, priorities) == 0
+  claim box.held_from(:lamp2, box.outlook(minute), minute, priorities) == 0
 
   // Nothing is ahead of either lamp, and the need of no outlets is 0.
   prove every lamp: Outlet {
@@ -154,4 +155,44 @@ proof fn equal_lamps_hold_nothing(
       dark_hours_gone(minute),
     )
   }
+}
+
+proof fn lamps_are_not_short(
+  box: Controller,
+  minute: Minute,
+  conditions: Conditions,
+  priorities: PerOutlet<Priority>,
+) {
+  require priorities[lamp1] == priorities[lamp2] and priorities[lamp1] is not :off
+  require 5 * (box.battery.charge - outlets.for_both_lamps(conditions.demands))
+    >= box.battery.capacity
+  require minute % (24 * 60) == 18 * 60 or not (box.is_cut(:lamp1) or box.is_cut(:lamp2))
+  claim if box.situation(minute, conditions, priorities) returns _ {
+    not box.is_short_for(:lamp1, minute, conditions, priorities)
+      and not box.is_short_for(:lamp2, minute, conditions, priorities)
+  }
+
+  equal_lamps_hold_nothing(box, minute, priorities)
+}
+
+// ## Lemmas for the proof of a step
+
+proof fn loads_agree(
+  situation: Situation,
+  demands: PerOutlet<Demand>,
+  priorities: PerOutlet<Priority>,
+) {
+  require every outlet: Outlet {
+    situation.socket(outlet).demand == demands[Int(outlet)]
+      and situation.socket(outlet).priority == priorities[Int(outlet)]
+  }
+
+  claim every outlet: Outlet {
+    situation.reading(outlet).load == load_with(outlet, demands, priorities)
+  }
+}
+
+proof fn drawn_is_delivered(situation: Situation, delivered: PerOutlet<Demand>) {
+  require every outlet: Outlet { delivered[Int(outlet)] == situation.delivered(outlet) }
+  claim situation.drawn() == delivered.sum()
 }
