@@ -59,7 +59,8 @@ fn first_hour_to_cover(minute: Minute) -> NightHour { calendar.night_hour(minute
 
 // This takes no priorities, so no order can change it, not even one that switches a lamp off.
 pub fn Controller.outlook(self, minute: Minute) -> Outlook {
-  // `night` is what both lamps usually need in the dark that's still to come.
+  // `night` is what both lamps usually need in the hours still to come, or all of their usual light
+  // that they haven't used tonight, if that's more.
   claim @habits.is_usual_lighting_need(result.night, dark_hours_gone(minute))
   claim @mornings.is_usual_whole(result.morning)
   claim @mornings.is_usual_rest(result.this_morning, minute)

@@ -506,6 +506,8 @@ test "an explanation has the evidence of the cutoff's day, and not of today or t
 }
 
 test "a lamp that was cut last night has the reserve that was kept for it tonight" {
+  // Each is 9 Wh. There won't be 30 minutes of the brighter lamp to spare, so it needs the dusk.
+  tonight = each("180 lamp1=3", "20 lamp1=27")
   with_server(() => {
     for day in 1..=6 {
       _ = feed("2027-01-0{day}T18:00 180 lamp1=3")
@@ -517,7 +519,7 @@ test "a lamp that was cut last night has the reserve that was kept for it tonigh
     _ = feed("2027-01-08T06:00 720 sun=18")
     expect ask("STATUS").contains(" charge=58.7 capacity=239.8 floor=48.0 reserve=9.9\n")
 
-    _ = feed("2027-01-08T18:00 180 lamp1=3")
+    _ = feed("2027-01-08T18:00 {tonight}")
     expect ask("WHY lamp1").ends_with("It came back at 2027-01-08T18:00.")
     expect ask("STATUS").contains("lamp1 power=on ")
   })

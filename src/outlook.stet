@@ -3,10 +3,13 @@ import ./outlets { Outlet }
 import ./units { Energy }
 
 pub data Outlook {
-  night: Energy,  // what the lamps usually need in the rest of the night, or by day in all of it
-  morning: Energy,  // what they usually need from 06:00 to 08:00
+  // What the lamps usually need in the rest of the night, or by day in all of it. Light that hasn't
+  // been used in its usual hours stays in it until 06:00.
+  night: Energy,
+
+  morning: Energy,       // what they usually need from 06:00 to 08:00
   this_morning: Energy,  // in those hours, what's still to come of today's
-  counted: Energy,  // the sun that's counted on before dusk
+  counted: Energy,       // the sun that's counted on before dusk
 }
 
 // The lighting reserve. The sun may come too late for this morning's lights, so it never covers

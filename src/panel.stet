@@ -1,4 +1,4 @@
-// The solar panel, which gathers dust until someone wipes it or it rains.
+// The solar panel, which gathers dust until someone wipes it.
 import server/store
 import ./units { Permille, Sunshine }
 

@@ -52,11 +52,17 @@ test "an outlet that was cut waits for 12 Wh more, unless it has a new priority"
   expect short.verdict(:tv) == :on
 }
 
-test "at dusk, only a lamp comes back without the 12 Wh" {
+test "at dusk, only a lamp comes back without waiting for anything to spare" {
+  // There's under 7 Wh to spare. That's 30 minutes of the 3 W lamp, but not of a 20 W one, and a
+  // lamp that asks for nothing waits for 12 Wh.
+  (watts, before_dusk) = each((3, Verdict.on), (20, Verdict.still_off), (0, Verdict.still_off))
   var situation = evening(55)
   situation.lighting_reserve = 0
-  situation.is_dusk = true
+  situation.edit_socket(:lamp1).demand = watts * watt
   for outlet in [Outlet.lamp1, Outlet.tv] { situation.edit_socket(outlet).cut_under = :normal }
+  expect situation.verdict(:lamp1) == before_dusk
+
+  situation.is_dusk = true
   expect situation.verdict(:lamp1) == :on and situation.verdict(:tv) == :still_off
 }
 
