@@ -1,4 +1,5 @@
 import ./calendar { minutes_per_day }
+import ./helpers { asking }
 import ./units { watt, watt_hour }
 
 const dusk = 18 * 60
@@ -80,7 +81,7 @@ test "a day ages the battery by what it gave" {
 
 test "what the panel gives straight to an outlet doesn't age the battery" {
   var controller = Controller()
-  half_from_sun = Conditions { sunshine: 200, demands: [0, 0, 0, 0, 20 * watt, 0] }
+  half_from_sun = Conditions { sunshine: 200, demands: asking(tv: 20 * watt) }
   for minute in 20 * 60..24 * 60 { _ = controller.step(minute, half_from_sun, first_priorities) }
   expect controller.battery.capacity == battery.new_capacity - 1440 - 40 * watt_hour / 2500
 }
@@ -162,7 +163,7 @@ test "a usual night's light lasts, at whatever hours and from whichever lamp" (
   for index in 0..2 { priorities[index] = :normal }
   for _ in 0..7 {
     for elapsed in 0..12 * 60 {
-      usual = [lamps[0].demand(elapsed, 0), lamps[1].demand(elapsed, 0), 0, 0, 0, 0]
+      usual = asking(lamp1: lamps[0].demand(elapsed, 0), lamp2: lamps[1].demand(elapsed, 0))
       controller.habits.observe(dusk + elapsed, usual)
     }
   }
@@ -182,7 +183,7 @@ test "a usual night's light lasts, at whatever hours and from whichever lamp" (
 
 test "a television that's on all through a dull day leaves the evening's lamps their share" {
   var controller = Controller()
-  television = Conditions { sunshine: 0, demands: [0, 0, 0, 0, 60 * watt, 0] }
+  television = Conditions { sunshine: 0, demands: asking(tv: 60 * watt) }
   for minute in each(6, 12, 14) * 60..dusk {
     expect controller.lighting_reserve(minute) == 36 * watt_hour * 11 / 10
     _ = controller.step(minute, television, first_priorities)

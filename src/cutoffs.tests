@@ -1,10 +1,11 @@
 // These tests break each rule on purpose, which the requests never do.
 import ./controller { Conditions }
+import ./helpers { asking }
 
 // Returns whether the rules allow an edit to a log in which the television has just been cut.
 fn is_allowed(make_edit: fn(edit CutoffLog, Cutoff)) -> Bool {
   var box = Controller(), before = CutoffLog()
-  step = box.step(10, Conditions { sunshine: 0, demands: [0, 0, 0, 0, 1, 0] }, [:off; 6])
+  step = box.step(10, Conditions { sunshine: 0, demands: asking(tv: 1) }, [:off; 6])
   some(:cut(cutoff)) = step.switchings[Int(Outlet.tv)] else panic("the order cuts it")
   before.record(:tv, 10, :cut(cutoff))
   before.record_evidence(10, Health { panel: none, battery: none })

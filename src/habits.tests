@@ -1,3 +1,4 @@
+import ./helpers { asking, with_spare }
 import ./units { watt }
 
 // Lives through nights on which one lamp burns 5 W for some hours from dusk.
@@ -10,8 +11,6 @@ fn Habits.live(edit self, nights: Int, lamp_hours: Int, outlet: Outlet = :lamp1)
   }
 }
 
-fn with_spare(watt_hours: Int) -> Int { watt_hours * watt_hour * 11 / 10 }
-
 // The reserve comes from `lighting_need`, and `held` from `need`. As a night begins, they agree.
 fn Habits.lights_at_dusk(self) -> Energy {
   expect @need(lamps, 0) == @lighting_need(0)
@@ -22,7 +21,7 @@ test "a new box keeps energy for two lamps, and less as they use it" {
   var habits = Habits()
   expect habits.lights_at_dusk() == with_spare(36)
 
-  demands = per_outlet<Demand>(outlet => if outlet.is_lamp { 3 * watt } else { 0 })
+  demands = asking(lamp1: 3 * watt, lamp2: 3 * watt)
   for minute in 18 * 60..21 * 60 { habits.observe(minute, demands) }
   expect habits.lighting_need(3) == with_spare(18)
   for minute in 21 * 60..23 * 60 { habits.observe(minute, demands) }
@@ -105,7 +104,7 @@ test "a lamp that's left on all day counts only for the night" {
 
 test "what's been used of this hour is no longer needed, but using more takes nothing from later" {
   var habits = Habits()
-  demands = per_outlet<Demand>(outlet => if outlet is :lamp1 { 6 * watt } else { 0 })
+  demands = asking(lamp1: 6 * watt)
   for minute in 0..20 { habits.observe(18 * 60 + minute, demands) }
   expect habits.need(lamps, 0) == with_spare(34) and habits.lighting_need(0) == with_spare(34)
   for minute in 20..59 { habits.observe(18 * 60 + minute, demands) }

@@ -1,5 +1,6 @@
 import ./calendar { minutes_per_day }
 import ./controller { Conditions, Controller }
+import ./helpers { asking }
 import ./units { Sunshine, watt }
 
 type Home { controller: Controller = Controller(), history: History = History(), days: Size = 0 }
@@ -10,7 +11,7 @@ fn Home.live(edit self, days: Int, sunshine: Sunshine = 800) {
     hour = minute / 60 % 24
     conditions = Conditions {
       sunshine: if 8 <= hour < 16 { sunshine } else { 0 },
-      demands: if 18 <= hour < 22 { [3 * watt, 0, 0, 0, 30 * watt, 0] } else { [0; 6] },
+      demands: if 18 <= hour < 22 { asking(lamp1: 3 * watt, tv: 30 * watt) } else { [0; 6] },
     }
 
     @history.add_minute(minute, conditions, @controller.step(minute, conditions, [:normal; 6]))
@@ -71,11 +72,11 @@ test "the measured capacity is the true one, however the day's use is broken up"
   var home = Home {}
   pattern = spells.flat_map(spell => List.filled(spell.minutes, Conditions {
     sunshine: if spell.is_sunny { 1000 } else { 0 },
-    demands: [0, 0, spell.phone, 0, 0, 0],
+    demands: asking(phone: spell.phone),
   }))
 
   // The evening's lamp takes enough for a verdict, if the day didn't.
-  evening = Conditions { sunshine: 0, demands: [15 * watt, 0, 0, 0, 0, 0] }
+  evening = Conditions { sunshine: 0, demands: asking(lamp1: 15 * watt) }
   for minute in 6 * 60..22 * 60 {
     conditions = if minute < 18 * 60 { pattern[minute % pattern.size] } else { evening }
     step = home.controller.step(minute, conditions, [:normal; 6])
@@ -88,7 +89,7 @@ test "the measured capacity is the true one, however the day's use is broken up"
 
 test "the battery's evidence is what it gave in the last seven days, without the panel's share" {
   var home = Home {}
-  half_from_sun = Conditions { sunshine: 100, demands: [0, 0, 0, 0, 10 * watt, 0] }
+  half_from_sun = Conditions { sunshine: 100, demands: asking(tv: 10 * watt) }
   for minute in 0..8 * minutes_per_day {
     conditions = if minute % minutes_per_day < 4 * 60 {
       half_from_sun

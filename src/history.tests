@@ -1,5 +1,6 @@
 import ./controller { Controller }
 import ./health
+import ./helpers { asking }
 import ./units { watt, watt_hour }
 
 test "a day that was saved with the coarser gauge keeps all of its figures but its discharge" {
@@ -56,7 +57,7 @@ test "a new battery isn't called worn on the day of an upgrade from the coarser 
 
   var home = Home { clock: 18 * 60 }
   home.history.days.put(calendar.date_of(home.clock), Day.upgrade(saved))
-  home.live(300, Conditions { sunshine: 0, demands: [3 * watt, 0, 0, 0, 60 * watt, 0] })
+  home.live(300, Conditions { sunshine: 0, demands: asking(lamp1: 3 * watt, tv: 60 * watt) })
 
   evidence = home.health().battery else panic("most of the battery was used")
   expect not evidence.is_worn() and units.format_energy(evidence.capacity()) == "240.0"
@@ -81,7 +82,7 @@ test "whatever the coarser gauge measured in the last week, the evidence is as w
     without.history.days.put(date, Day { solar: day.solar, clean_solar: day.clean_solar })
   }
 
-  evening = Conditions { sunshine: 0, demands: [30 * watt, 0, 0, 0, 0, 0] }
+  evening = Conditions { sunshine: 0, demands: asking(lamp1: 30 * watt) }
   upgraded.live(minutes, evening)
   without.live(minutes, evening)
   expect upgraded.health() == without.health()

@@ -1,8 +1,9 @@
-import ./units { watt, watt_hour }
+import ./helpers { asking, with_spare }
+import ./units { watt }
 
 const dawn = 6 * 60
-const lamp1: PerOutlet<Demand> = [6 * watt, 0, 0, 0, 0, 0]
-const lamp2: PerOutlet<Demand> = [0, 6 * watt, 0, 0, 0, 0]
+const lamp1: PerOutlet<Demand> = asking(lamp1: 6 * watt)
+const lamp2: PerOutlet<Demand> = asking(lamp2: 6 * watt)
 
 // Lives through days on which something is asked for in the first minutes from 06:00.
 fn Mornings.live(edit self, days: Int, minutes: Int, demands: PerOutlet<Demand> = lamp1) {
@@ -12,8 +13,6 @@ fn Mornings.live(edit self, days: Int, minutes: Int, demands: PerOutlet<Demand> 
     }
   }
 }
-
-fn with_spare(watt_hours: Int) -> Int { watt_hours * watt_hour * 11 / 10 }
 
 test "a morning's need is learned in two mornings, whichever lamp was used" {
   var mornings = Mornings()
@@ -43,7 +42,7 @@ test "only the lamps count, and only from 06:00 until 08:00" {
 
 test "what a lamp has used comes off its own share of this hour, and off nothing else" {
   var mornings = Mornings()
-  mornings.live(days: 2, minutes: 120, demands: [3 * watt, 1 * watt, 0, 0, 0, 0])
+  mornings.live(days: 2, minutes: 120, demands: asking(lamp1: 3 * watt, lamp2: 1 * watt))
   for minute in dawn..dawn + 20 { mornings.observe(minute, lamp1) }
   expect mornings.need_left(dawn + 20) == with_spare(6)
   for minute in dawn + 20..dawn + 59 { mornings.observe(minute, lamp1) }

@@ -1,10 +1,12 @@
+import ./helpers { asking }
+
 fn parse_line(line: Str) -> Request? { parse(line.words().list()) }
 
 test "a stretch has its fields in any order, and what's left out is 0" {
   expect parse_line("RUN 1970-01-01T01:00 30 tv=18 wiped lamp2=2.5 sun=800") == :run(Stretch {
     start: 60,
     end: 90,
-    conditions: Conditions { sunshine: 800, demands: [0, 2500, 0, 0, 18_000, 0] },
+    conditions: Conditions { sunshine: 800, demands: asking(lamp2: 2500, tv: 18_000) },
     is_wiped: true,
   })
 }

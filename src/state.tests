@@ -1,6 +1,7 @@
 import ./calendar { last_minute }
 import ./controller { Conditions, idle }
 import ./explain { explain }
+import ./helpers { asking }
 import ./queries
 import ./units { format_energy, watt }
 
@@ -172,12 +173,12 @@ test "a cutoff is explained with the evidence that there was then, whatever happ
   state.live(240, Conditions { ..idle, sunshine: 1000 })
 
   // The battery starts just above its floor, so that cutoffs are common.
-  state.live(240, Conditions { sunshine: 0, demands: [45 * watt, 0, 0, 0, 0, 0] })
+  state.live(240, Conditions { sunshine: 0, demands: asking(lamp1: 45 * watt) })
 
   for spell in spells {
     conditions = Conditions {
       sunshine: if spell.is_sunny { 1000 } else { 0 },
-      demands: [0, 0, 0, 0, spell.tv * watt, 0],
+      demands: asking(tv: spell.tv * watt),
     }
 
     for elapsed in 0..spell.minutes {
@@ -205,7 +206,7 @@ test "a cutoff that was saved without its evidence is explained with its day's" 
   }
 
   state.live(240, Conditions { ..idle, sunshine: 1000 })
-  state.live(240, Conditions { sunshine: 0, demands: [0, 0, 0, 0, 100 * watt, 0] })
+  state.live(240, Conditions { sunshine: 0, demands: asking(tv: 100 * watt) })
 
   entry = state.cutoffs.latest(:tv, last_minute, 1)[0]
   state.cutoffs = CutoffLog()
@@ -238,7 +239,7 @@ test "the box and its records can't change between stretches, and no minute can 
   rule = "the box and its records change only with the next stretch"
   var box = Controller()
   step = box.step(0, Conditions { sunshine: 0, demands: [1; 6] }, [:off; 6])
-  cut = step.switchings[0] else panic("the order cuts it")
+  cut = step.switchings[Int(Outlet.lamp1)] else panic("the order cuts it")
 
   expect rule_broken_by(state => state.controller.wipe_panel()) == rule
   expect rule_broken_by(state => state.history.add_minute(0, idle, step)) == rule
