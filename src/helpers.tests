@@ -1,4 +1,8 @@
 // Helpers that the tests of several modules share.
+import ./calendar { Minute }
+import ./controller { Conditions, Controller }
+import ./health { Health }
+import ./history { History }
 import ./outlets { per_outlet, PerOutlet }
 import ./units { Demand, watt_hour }
 
@@ -23,3 +27,19 @@ pub fn asking(
 
 // What the box keeps for a usual need of this many watt-hours.
 pub fn with_spare(watt_hours: Int) -> Int { watt_hours * watt_hour * 11 / 10 }
+
+// A box and its history, with every outlet at the same priority.
+pub data Home {
+  controller: Controller = Controller(),
+  history: History = History(),
+  clock: Minute = 0,
+}
+
+pub fn Home.live(edit self, minutes: Int, conditions: Conditions) {
+  for _ in 0..minutes {
+    @history.add_minute(@clock, conditions, @controller.step(@clock, conditions, [:normal; 6]))
+    @clock += 1
+  }
+}
+
+pub fn Home.health(self) -> Health { health.examine(@history, calendar.date_of(@clock)) }

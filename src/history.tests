@@ -1,6 +1,4 @@
-import ./controller { Controller }
-import ./health
-import ./helpers { asking }
+import ./helpers { asking, Home }
 import ./units { watt, watt_hour }
 
 test "a day that was saved with the coarser gauge keeps all of its figures but its discharge" {
@@ -30,17 +28,6 @@ test "a day that was saved with the coarser gauge keeps all of its figures but i
     gauge_fall: 0,
   }
 }
-
-type Home { controller: Controller = Controller(), history: History = History(), clock: Minute }
-
-fn Home.live(edit self, minutes: Int, conditions: Conditions) {
-  for _ in 0..minutes {
-    @history.add_minute(@clock, conditions, @controller.step(@clock, conditions, [:normal; 6]))
-    @clock += 1
-  }
-}
-
-fn Home.health(self) -> health.Health { health.examine(@history, calendar.date_of(@clock)) }
 
 test "a new battery isn't called worn on the day of an upgrade from the coarser gauge" {
   // Release fc1d50f saves this for twelve hours of a radio, with a cloud every other minute.

@@ -7,7 +7,19 @@ import ./units { format_energy, watt }
 
 type Length = Int where 1 <= it <= 240
 type Watts = Int where 0 <= it <= 120
-type Action = order(Outlet, Priority) | live(Length, is_sunny: Bool, PerOutlet<Watts>)
+
+// An order with no end, a timed order, or some minutes in which nothing changes.
+type Event =
+  | lasting(Outlet, Priority)
+  | timed(Outlet, Priority, Length)
+  | live(Length, is_sunny: Bool, PerOutlet<Watts>)
+
+fn conditions_of(is_sunny: Bool, watts: PerOutlet<Watts>, unit: Int = watt) -> Conditions {
+  Conditions {
+    sunshine: if is_sunny { 1000 } else { 0 },
+    demands: per_outlet<units.Demand>(outlet => watts[Int(outlet)] * unit),
+  }
+}
 
 fn State.order(edit self, outlet: Outlet, priority: Priority, term: outlets.Term? = none) {
   expect @give_order(outlet, Order { priority, revision: @setting(outlet).revision + 1, term })
@@ -18,22 +30,24 @@ fn State.live(edit self, minutes: Length, conditions: Conditions, is_wiped: Bool
   expect @run(Stretch { start, end: start + minutes, conditions, is_wiped })
 }
 
+// ## Against a model
+
 // One box is fed whole stretches. The other is fed a minute at a time, and watched from outside.
-test "the records are just the cutoffs and restarts that a watcher sees" (actions: List<Action>) {
+test "the records are just the cutoffs and restarts that a watcher sees" (events: List<Event>) {
   var state = State {}, watched = State {}
   var seen = Outlet.all.map(_ => List<(Minute, Int, Minute?)>())
-  for action in actions {
-    match action {
-      :order(outlet, priority) => {
+  for event in events {
+    match event {
+      :lasting(outlet, priority) => {
         state.order(outlet, priority)
         watched.order(outlet, priority)
       }
+      :timed(outlet, priority, minutes) => {
+        state.order(outlet, priority, minutes)
+        watched.order(outlet, priority, minutes)
+      }
       :live(minutes, is_sunny, watts) => {
-        conditions = Conditions {
-          sunshine: if is_sunny { 1000 } else { 0 },
-          demands: per_outlet<units.Demand>(outlet => watts[Int(outlet)] * watt),
-        }
-
+        conditions = conditions_of(is_sunny, watts)
         state.live(minutes, conditions)
         for _ in 0..minutes {
           was_cut = per_outlet(outlet => watched.controller.is_cut(outlet))
@@ -63,14 +77,10 @@ test "the records are just the cutoffs and restarts that a watcher sees" (action
   }
 }
 
-type Event =
-  | lasting(Outlet, Priority)
-  | timed(Outlet, Priority, Length)
-  | live(Length, PerOutlet<Watts>)
-
 // The model's box is given no timed orders. It's fed a minute at a time, and an agent with a
 // stopwatch for each outlet puts its priority back by hand.
 test "a lapse is like an agent putting the priority back in that minute" (events: [Event; 12]) {
+  has_sun = each(false, true)  // Without any, energy runs short more often.
   var state = State {}, model = State {}
   var usual = per_outlet(outlet => outlet.first_priority), stopwatches: PerOutlet<Int> = [0; 6]
   for event in events {
@@ -86,11 +96,11 @@ test "a lapse is like an agent putting the priority back in that minute" (events
         model.order(outlet, priority)
         stopwatches[Int(outlet)] = minutes
       }
-      :live(minutes, watts) => {
-        demands = per_outlet<units.Demand>(outlet => watts[Int(outlet)] * watt / 10)
-        state.live(minutes, Conditions { sunshine: 0, demands })
+      :live(minutes, is_sunny, watts) => {
+        conditions = conditions_of(has_sun and is_sunny, watts, unit: watt / 10)
+        state.live(minutes, conditions)
         for _ in 0..minutes {
-          model.live(1, Conditions { sunshine: 0, demands })
+          model.live(1, conditions)
           for index, outlet in Outlet.all {
             if stopwatches[index] == 1 { model.order(outlet, usual[index]) }
             if stopwatches[index] > 0 { stopwatches[index] -= 1 }
@@ -110,6 +120,8 @@ test "a lapse is like an agent putting the priority back in that minute" (events
   }
 }
 
+// ## Explanations
+
 // The line that WHY should add for an outlet whose order has ended, from what's behind STATUS.
 fn State.ended_order_line(self, outlet: Outlet) -> Text {
   minute = @clock() else panic("it has been fed")
@@ -126,6 +138,8 @@ test "WHY blames an order alone only if it still holds, or the outlet came back"
   first_terms: PerOutlet<Length>,
   events: [Event; 12],
 ) {
+  has_sun = each(false, true)  // Without any, more outlets stay off.
+
   // Two nights teach the box to hold something for every outlet, and then each is switched off.
   var state = State {}
   for _ in 0..12 {
@@ -139,10 +153,8 @@ test "WHY blames an order alone only if it still holds, or the outlet came back"
     match event {
       :lasting(outlet, priority) => state.order(outlet, priority)
       :timed(outlet, priority, minutes) => state.order(outlet, priority, minutes)
-      :live(minutes, watts) => {
-        demands = per_outlet<units.Demand>(outlet => watts[Int(outlet)] * watt)
-        state.live(minutes, Conditions { sunshine: 0, demands })
-      }
+      :live(minutes, is_sunny, watts) =>
+        state.live(minutes, conditions_of(has_sun and is_sunny, watts))
     }
 
     for outlet in Outlet.all {
@@ -159,18 +171,23 @@ test "WHY blames an order alone only if it still holds, or the outlet came back"
   }
 }
 
-data Spell { minutes: Length, is_sunny: Bool, is_wiped: Bool, tv: Watts }
-
-test "a cutoff is explained with the evidence that there was then, whatever happens later" (
-  spells: [Spell; 6],
-) {
-  // Fifty midnights leave the panel dusty, and four hours of sun show it.
-  var state = State {}, seen = List<(Minute, health.Health)>()
+// Fifty midnights leave the panel dusty, and four hours of sun show it.
+fn with_a_dusty_panel() -> State {
+  var state = State {}
   for _ in 0..50 {
     _ = state.controller.step(23 * 60 + 59, idle, state.priorities())
   }
 
   state.live(240, Conditions { ..idle, sunshine: 1000 })
+  state
+}
+
+data Spell { minutes: Length, is_sunny: Bool, is_wiped: Bool, tv: Watts }
+
+test "a cutoff is explained with the evidence that there was then, whatever happens later" (
+  spells: [Spell; 6],
+) {
+  var state = with_a_dusty_panel(), seen = List<(Minute, health.Health)>()
 
   // The battery starts just above its floor, so that cutoffs are common.
   state.live(240, Conditions { sunshine: 0, demands: asking(lamp1: 45 * watt) })
@@ -200,12 +217,7 @@ test "a cutoff is explained with the evidence that there was then, whatever happ
 }
 
 test "a cutoff that was saved without its evidence is explained with its day's" {
-  var state = State {}
-  for _ in 0..50 {
-    _ = state.controller.step(23 * 60 + 59, idle, state.priorities())
-  }
-
-  state.live(240, Conditions { ..idle, sunshine: 1000 })
+  var state = with_a_dusty_panel()
   state.live(240, Conditions { sunshine: 0, demands: asking(tv: 100 * watt) })
 
   entry = state.cutoffs.latest(:tv, last_minute, 1)[0]
@@ -213,6 +225,8 @@ test "a cutoff that was saved without its evidence is explained with its day's" 
   state.cutoffs.record(:tv, entry.at, :cut(entry.cutoff))
   expect queries.answer(state, :why(:tv, last_minute), room: 1000).contains("dusty: it gave 80% ")
 }
+
+// ## The rules of every change
 
 // Returns the rule that an edit breaks, in a box that has had one order and has run across
 // midnight.
