@@ -9,7 +9,8 @@ with scenarios
 
 const support_token = "support-0123456789"
 const feed_token = "feed-0123456789abc"
-const evening = "2027-01-06T18:00 240 lamp1=3 lamp2=3 tv=50"
+
+// ## Talking to the box
 
 fn with_server(scenario: fn()) {
   scenarios.run(
@@ -40,60 +41,86 @@ fn feed(stretch: Str, client: Str = "feed") -> Text {
   exchange(client, "{feed_token} 7 RUN {stretch}").trim_prefix("7 ").trim_end()
 }
 
-test "a reply carries its request's tag" {
-  with_server(() => {
-    expect exchange("agent", "{support_token} 0042 PRIORITY tv high 1\n")
-      == "0042 OK priority=high revision=1\n"
-    expect exchange("agent", "{support_token} 43 DANCE") == "43 ERR syntax\n"
-  })
+// Feeds the next stretch. A new box starts at 2027-01-06T06:00.
+fn live(minutes: Int, fields: Str = "") {
+  clock = ask("STATUS").words().list()[1].trim_prefix("clock=").replace("unset", "2027-01-06T06:00")
+  expect feed("{clock} {minutes} {fields}").starts_with("OK ")
 }
 
-test "a datagram of another protocol gets no reply" {
-  with_server(() => {
-    expect exchange("stranger", "GET / HTTP/1.1") == ""
-    expect exchange("stranger", [0, 1, 255, 254]) == ""
-    expect exchange("another box", "123456789012 ERR denied\n") == ""
-  })
+// ## Reading its replies
+
+// The outlet's line of STATUS.
+fn status_of(outlet: Str) -> Text {
+  status = ask("STATUS")
+  Text(status.lines().first_where(line => line.starts_with("{outlet} ")) else panic("{status}"))
 }
 
-test "an order needs the support tools' token" {
-  with_server(() => {
-    for token in ["a-guess-0123456789", feed_token] {
-      expect exchange("stranger", "{token} 1 PRIORITY tv off 1") == "1 ERR denied\n"
-    }
-
-    expect ask("PRIORITY tv high 1") == "OK priority=high revision=1"
-  })
+// The line of the outlet's only cutoff, which was at that time.
+fn only_cutoff(outlet: Str, at: Str) -> Text {
+  reply = ask("CUTOFFS {outlet}")
+  expect reply.starts_with("OK count=1\n{at} ")
+  Text(reply.lines()[1])
 }
 
-test "no command works with the other caller's token, or with one that's nearly right" {
-  with_server(() => {
-    _ = feed(evening)
-    status = ask("STATUS")
-    for command in [
-      "RUN 2027-01-06T22:00 60",
-      "PRIORITY tv off 1",
-      "STATUS",
-      "OUTLOOK",
-      "WHY tv",
-      "CUTOFFS tv",
-      "HISTORY",
-      "HEALTH",
-    ] {
-      (own, other) = if command.starts_with("RUN") {
-        (feed_token, support_token)
-      } else {
-        (support_token, feed_token)
-      }
-
-      for token in [Text(other), Text(own.first_bytes(17)), "{own}0", own.upper_ascii()] {
-        expect exchange("stranger", "{token} 1 {command}") == "1 ERR denied\n"
-      }
-    }
-
-    expect ask("STATUS") == status
-  })
+// When the outlet came back from its only cutoff, which was at that time.
+fn back_from(outlet: Str, cut_at: Str) -> Text {
+  cutoff = only_cutoff(outlet, at: cut_at)
+  back = cutoff.words().first_where(word => word.starts_with("back=")) else panic("{cutoff}")
+  Text(back.trim_prefix("back="))
 }
+
+// ## Households
+
+// On a new box, this stretch cuts the television at 21:04.
+const evening = "2027-01-06T18:00 240 lamp1=3 lamp2=3 tv=50"
+
+// The reply to `CUTOFFS tv` after `evening`.
+fn evening_cutoffs() -> Text {
+  "OK count=1\n2027-01-06T21:04 cause=reserve back=no priority=normal demand=50.0 load=56.0"
+    + " solar=0.0 charge=68.3 capacity=240.0 floor=48.0 reserve=19.4 held=0.0"
+}
+
+// Each day is from 06:00 to 06:00, and is sunny from dawn until dusk. Nothing is used but a lamp in
+// the evening, which usually takes 20 Wh.
+fn live_full_sun_days(days: Int, in_evening: Str = "lamp1=5", minutes: Int = 240) {
+  for _ in 0..days {
+    live(720, "sun=400")
+    live(minutes, in_evening)
+    live(720 - minutes)
+  }
+}
+
+// A week of those, and another day's sun. It ends at 2027-01-13T18:00.
+fn live_until_the_eighth_dusk(in_evening: Str = "lamp1=5") {
+  live_full_sun_days(7, in_evening)
+  live(720, "sun=400")
+}
+
+// Each day is from 06:00 to 06:00, and has sun only from 09:00 to 15:00, which gives 120 Wh. A lamp
+// is on in the morning, and the lamp and the phone in the evening.
+fn live_midday_sun_days(days: Int, also_in_evening: Str = "") {
+  for _ in 0..days {
+    live(60, "lamp1=3")
+    live(120)
+    live(360, "sun=400 wiped")
+    live(180)
+    live(240, "lamp1=5 phone=5 {also_in_evening}")
+    live(480)
+  }
+}
+
+fn switch_the_fan_off_for_two_hours() {
+  _ = feed("2027-01-06T12:00 10 fan=15")
+  expect ask("PRIORITY fan off 1 120") == "OK priority=off revision=1 left=120 then=low"
+}
+
+// The reply to `CUTOFFS fan` once that order has lapsed.
+fn afternoon_cutoffs() -> Text {
+  "OK count=1\n2027-01-06T12:10 cause=order back=2027-01-06T14:10 priority=off demand=15.0"
+    + " load=15.0 solar=0.0 charge=237.5 capacity=240.0 floor=48.0 reserve=39.6 held=0.0"
+}
+
+// ## Starting and stopping
 
 test "the box won't start with a short token" {
   (support, feeds) = each((support_token, "short"), ("0123456789abcde", feed_token))
@@ -152,6 +179,87 @@ test "a box that starts lets each caller make its own requests, and none of the 
   })
 }
 
+test "the box stops cleanly when it's told to" {
+  with_server(() => {
+    since = checkpoint()
+    send_sigterm()
+    expect since.exit_codes() == [0]
+  })
+}
+
+// ## Datagrams
+
+test "a reply carries its request's tag" {
+  with_server(() => {
+    expect exchange("agent", "{support_token} 0042 PRIORITY tv high 1\n")
+      == "0042 OK priority=high revision=1\n"
+    expect exchange("agent", "{support_token} 43 DANCE") == "43 ERR syntax\n"
+  })
+}
+
+test "a datagram of another protocol gets no reply" {
+  with_server(() => {
+    expect exchange("stranger", "GET / HTTP/1.1") == ""
+    expect exchange("stranger", [0, 1, 255, 254]) == ""
+    expect exchange("another box", "123456789012 ERR denied\n") == ""
+  })
+}
+
+test "OUTLOOK takes no arguments" {
+  with_server(() => { expect ask("OUTLOOK tv") == "ERR syntax" })
+}
+
+// ## Tokens
+
+test "an order needs the support tools' token" {
+  with_server(() => {
+    for token in ["a-guess-0123456789", feed_token] {
+      expect exchange("stranger", "{token} 1 PRIORITY tv off 1") == "1 ERR denied\n"
+    }
+
+    expect ask("PRIORITY tv high 1") == "OK priority=high revision=1"
+  })
+}
+
+test "the feed's token can only feed, and the support tools can't" {
+  with_server(() => {
+    expect ask("RUN 2027-01-06T18:00 60") == "ERR denied"
+    expect exchange("feed", "{feed_token} 1 STATUS") == "1 ERR denied\n"
+    expect ask("STATUS").starts_with("OK clock=unset charge=240.0 ")
+  })
+}
+
+test "no command works with the other caller's token, or with one that's nearly right" {
+  with_server(() => {
+    _ = feed(evening)
+    status = ask("STATUS")
+    for command in [
+      "RUN 2027-01-06T22:00 60",
+      "PRIORITY tv off 1",
+      "STATUS",
+      "OUTLOOK",
+      "WHY tv",
+      "CUTOFFS tv",
+      "HISTORY",
+      "HEALTH",
+    ] {
+      (own, other) = if command.starts_with("RUN") {
+        (feed_token, support_token)
+      } else {
+        (support_token, feed_token)
+      }
+
+      for token in [Text(other), Text(own.first_bytes(17)), "{own}0", own.upper_ascii()] {
+        expect exchange("stranger", "{token} 1 {command}") == "1 ERR denied\n"
+      }
+    }
+
+    expect ask("STATUS") == status
+  })
+}
+
+// ## The rest
+
 test "an order can be repeated, and a late one doesn't undo a newer one" {
   with_server(() => {
     for _ in 0..2 {
@@ -198,22 +306,6 @@ test "a confirmed order survives a power failure, and one that can't be saved is
     power_loss()
     start([])
     expect ask("PRIORITY tv low 1") == "ERR stale priority=high revision=1"
-  })
-}
-
-test "the box stops cleanly when it's told to" {
-  with_server(() => {
-    since = checkpoint()
-    send_sigterm()
-    expect since.exit_codes() == [0]
-  })
-}
-
-test "the feed's token can only feed, and the support tools can't" {
-  with_server(() => {
-    expect ask("RUN 2027-01-06T18:00 60") == "ERR denied"
-    expect exchange("feed", "{feed_token} 1 STATUS") == "1 ERR denied\n"
-    expect ask("STATUS").starts_with("OK clock=unset charge=240.0 ")
   })
 }
 
@@ -289,12 +381,6 @@ test "a late or repeated wipe doesn't clean the panel again" {
     _ = feed("2027-01-08T12:00 600 sun=1000")
     expect ask("HEALTH").contains(" gave=496.0 expected=500.0")
   })
-}
-
-// The reply to `CUTOFFS tv` after `evening`.
-fn evening_cutoffs() -> Text {
-  "OK count=1\n2027-01-06T21:04 cause=reserve back=no priority=normal demand=50.0 load=56.0"
-    + " solar=0.0 charge=68.3 capacity=240.0 floor=48.0 reserve=19.4 held=0.0"
 }
 
 test "a cutoff is recorded once with its reading, however long it lasts, and across a restart" {
@@ -570,28 +656,10 @@ test "a television that's on all night leaves the morning's lamp its share" {
   })
 }
 
-// Feeds the next stretch. A new box starts at 2027-01-06T06:00.
-fn live(minutes: Int, fields: Str = "") {
-  clock = ask("STATUS").words().list()[1].trim_prefix("clock=").replace("unset", "2027-01-06T06:00")
-  expect feed("{clock} {minutes} {fields}").starts_with("OK ")
-}
-
-// Each day is from 06:00 to 06:00, and has 120 Wh of sun between 09:00 and 15:00.
-fn live_usual_days(days: Int, also_in_evening: Str = "") {
-  for _ in 0..days {
-    live(60, "lamp1=3")
-    live(120)
-    live(360, "sun=400 wiped")
-    live(180)
-    live(240, "lamp1=5 phone=5 {also_in_evening}")
-    live(480)
-  }
-}
-
 test "the morning radio plays on a low battery, since the sun is counted on" {
   with_server(() => {
-    live_usual_days(6)
-    live_usual_days(1, also_in_evening: "tv=33")
+    live_midday_sun_days(6)
+    live_midday_sun_days(1, also_in_evening: "tv=33")
     status = ask("STATUS")
     expect status.contains(" charge=67.8 capacity=239.7 floor=47.9 reserve=3.3\n")
     expect status.count(" held=0.0") == 6
@@ -611,7 +679,7 @@ test "the outlook shows what the box has learned, and that survives a crash" {
       (4, "night=22.0 morning=3.3 this_morning=3.3 counted=0.0 reserve=28.6"),
       (1, "night=22.0 morning=3.3 this_morning=3.3 counted=90.0 reserve=3.3"),
     ] {
-      live_usual_days(days)
+      live_midday_sun_days(days)
       expect ask("OUTLOOK") == "OK {figures}"
     }
 
@@ -623,7 +691,7 @@ test "the outlook shows what the box has learned, and that survives a crash" {
 
 test "the morning's share of the reserve is used up, even across a crash" {
   with_server(() => {
-    live_usual_days(7)
+    live_midday_sun_days(7)
     live(20, "lamp1=3")
     power_loss()
     start([])
@@ -635,7 +703,7 @@ test "the morning's share of the reserve is used up, even across a crash" {
 
 test "when the sun doesn't come, the box keeps more as dusk nears, and counts on none tomorrow" {
   with_server(() => {
-    live_usual_days(7)
+    live_midday_sun_days(7)
     live(60, "lamp1=3")
     for (minutes, time, figures, held) in [
       (359, "12:59", " counted=30.0 reserve=0.0", " held=17.3"),
@@ -662,18 +730,14 @@ test "a week with every outlet switched off teaches the box the same" {
       expect ask("PRIORITY {outlet} off 1").starts_with("OK ")
     }
 
-    live_usual_days(7)
+    live_midday_sun_days(7)
     expect ask("OUTLOOK") == "OK night=22.0 morning=3.3 this_morning=3.3 counted=90.0 reserve=3.3"
   })
 }
 
-test "OUTLOOK takes no arguments" {
-  with_server(() => { expect ask("OUTLOOK tv") == "ERR syntax" })
-}
-
 test "the morning's lamp is kept, and the radio's cutoff has the sun that was counted on" {
   with_server(() => {
-    live_usual_days(7)
+    live_midday_sun_days(7)
     live(60, "lamp1=3 radio=4 tv=200")
     expect ask("CUTOFFS lamp1") == "OK count=0"
     expect ask("CUTOFFS radio") == """
@@ -718,24 +782,6 @@ test "a page has as many cutoffs as fit in the datagram, beside its tag and any 
     expect lines[5].ends_with(" waiting=phone counted=113.8")
     expect ask("CUTOFFS radio 2027-01-13T10:22").starts_with("OK count=2\n2027-01-13T10:22 ")
   })
-}
-
-// ## Timed orders
-
-fn status_of(outlet: Str) -> Text {
-  status = ask("STATUS")
-  Text(status.lines().first_where(line => line.starts_with("{outlet} ")) else panic("{status}"))
-}
-
-fn switch_the_fan_off_for_two_hours() {
-  _ = feed("2027-01-06T12:00 10 fan=15")
-  expect ask("PRIORITY fan off 1 120") == "OK priority=off revision=1 left=120 then=low"
-}
-
-// The reply to `CUTOFFS fan` once that order has lapsed.
-fn afternoon_cutoffs() -> Text {
-  "OK count=1\n2027-01-06T12:10 cause=order back=2027-01-06T14:10 priority=off demand=15.0"
-    + " load=15.0 solar=0.0 charge=237.5 capacity=240.0 floor=48.0 reserve=39.6 held=0.0"
 }
 
 test "the fan is off for an afternoon, and comes back by itself" {
@@ -937,23 +983,6 @@ test "whatever fails in a stretch that an order lapses in, it lapses in the same
   })
 }
 
-// ## Lights that last
-
-// Each day is from 06:00 to 06:00, and is sunny until dusk. The lamp usually takes 20 Wh.
-fn live_sunny_days(days: Int, in_evening: Str = "lamp1=5", minutes: Int = 240) {
-  for _ in 0..days {
-    live(720, "sun=400")
-    live(minutes, in_evening)
-    live(720 - minutes)
-  }
-}
-
-// Ends at 2027-01-13T18:00.
-fn live_until_the_eighth_dusk(in_evening: Str = "lamp1=5") {
-  live_sunny_days(7, in_evening)
-  live(720, "sun=400")
-}
-
 test "the usual lights last when they come on an hour late" {
   with_server(() => {
     live_until_the_eighth_dusk()
@@ -976,20 +1005,6 @@ test "unused light is kept until 06:00, and using more early takes nothing from 
     live(minutes, fields)
     expect ask("OUTLOOK").starts_with("OK night={night} ")
   })
-}
-
-// The line of the outlet's only cutoff, which was at that time.
-fn only_cutoff(outlet: Str, at: Str) -> Text {
-  reply = ask("CUTOFFS {outlet}")
-  expect reply.starts_with("OK count=1\n{at} ")
-  Text(reply.lines()[1])
-}
-
-// When the outlet came back from its only cutoff, which was at that time.
-fn back_from(outlet: Str, cut_at: Str) -> Text {
-  cutoff = only_cutoff(outlet, at: cut_at)
-  back = cutoff.words().first_where(word => word.starts_with("back=")) else panic("{cutoff}")
-  Text(back.trim_prefix("back="))
 }
 
 test "a lamp that's cut with a big load comes back once that's gone" {
@@ -1026,10 +1041,10 @@ test "a cut lamp that's switched off over dusk comes back as the order lapses" {
 
 test "someone who looks in each evening doesn't erase the habits of a family that's away" {
   with_server(() => {
-    live_sunny_days(7)
-    live_sunny_days(6, minutes: 5)
+    live_full_sun_days(7)
+    live_full_sun_days(6, minutes: 5)
     outlook = ask("OUTLOOK")
-    live_sunny_days(2, "lamp1=5 tv=60")
+    live_full_sun_days(2, "lamp1=5 tv=60")
     expect ask("CUTOFFS lamp1") == "OK count=0"
     expect outlook.starts_with("OK night=22.0 ")
   })
@@ -1038,8 +1053,8 @@ test "someone who looks in each evening doesn't erase the habits of a family tha
 test "a night is learned once its lamps have asked for 2 Wh" {
   (minutes, night) = each((23, "22.0"), (24, "2.2"))
   with_server(() => {
-    live_sunny_days(7)
-    live_sunny_days(6, minutes: minutes)
+    live_full_sun_days(7)
+    live_full_sun_days(6, minutes: minutes)
     expect ask("OUTLOOK").starts_with("OK night={night} ")
   })
 }
@@ -1087,7 +1102,7 @@ test "a television that's raised for a match takes the phone with it when it's c
 
 test "if the sun that's counted on doesn't come, a television by day can leave the night dark" {
   with_server(() => {
-    live_sunny_days(7)
+    live_full_sun_days(7)
     live(720, "tv=50")
     live(240, "lamp1=5")
     tv = only_cutoff("tv", at: "2027-01-13T09:26")
@@ -1110,7 +1125,7 @@ test "a cutoff keeps its first cause, though an order switches the outlet off me
 
 test "mornings are learned even while the nights are ignored" {
   with_server(() => {
-    live_sunny_days(7)
+    live_full_sun_days(7)
     for _ in 0..6 {
       live(60, "sun=400 lamp1=3")
       live(660, "sun=400")
