@@ -1,4 +1,5 @@
-// These tests run the real main on a simulated network, disk and clock.
+// These tests run the real main on a simulated network, disk and clock. So do those in scenes/,
+// which share the helpers here.
 import codec
 import tasks
 import server/scenarios {
@@ -8,11 +9,11 @@ import server/scenarios {
 with scenarios
 
 const support_token = "support-0123456789"
-const feed_token = "feed-0123456789abc"
+pub const feed_token = "feed-0123456789abc"
 
 // ## Talking to the box
 
-fn with_server(scenario: fn()) {
+pub fn with_server(scenario: fn()) {
   scenarios.run(
     main,
     settings: [
@@ -26,23 +27,23 @@ fn with_server(scenario: fn()) {
 }
 
 // Returns the datagram that comes back, which is empty if none does.
-fn exchange(client: Str, datagram: [u8]) -> Text {
+pub fn exchange(client: Str, datagram: [u8]) -> Text {
   udp_connect_to(client, 8090)
   write_bytes(client, datagram, 10s).bytes().utf8_lossy()
 }
 
 // Sends a request from the support tools, and returns the reply without its tag.
-fn ask(request: Str, client: Str = "agent") -> Text {
+pub fn ask(request: Str, client: Str = "agent") -> Text {
   exchange(client, "{support_token} 7 {request}").trim_prefix("7 ").trim_end()
 }
 
 // The same, from the feed.
-fn feed(stretch: Str, client: Str = "feed") -> Text {
+pub fn feed(stretch: Str, client: Str = "feed") -> Text {
   exchange(client, "{feed_token} 7 RUN {stretch}").trim_prefix("7 ").trim_end()
 }
 
 // Feeds the next stretch. A new box starts at 2027-01-06T06:00.
-fn live(minutes: Int, fields: Str = "") {
+pub fn live(minutes: Int, fields: Str = "") {
   clock = ask("STATUS").words().list()[1].trim_prefix("clock=").replace("unset", "2027-01-06T06:00")
   expect feed("{clock} {minutes} {fields}").starts_with("OK ")
 }
@@ -50,13 +51,13 @@ fn live(minutes: Int, fields: Str = "") {
 // ## Reading its replies
 
 // The outlet's line of STATUS.
-fn status_of(outlet: Str) -> Text {
+pub fn status_of(outlet: Str) -> Text {
   status = ask("STATUS")
   Text(status.lines().first_where(line => line.starts_with("{outlet} ")) else panic("{status}"))
 }
 
 // The line of the outlet's only cutoff, which was at that time.
-fn only_cutoff(outlet: Str, at: Str) -> Text {
+pub fn only_cutoff(outlet: Str, at: Str) -> Text {
   reply = ask("CUTOFFS {outlet}")
   expect reply.starts_with("OK count=1\n{at} ")
   Text(reply.lines()[1])
@@ -91,7 +92,7 @@ fn live_full_sun_days(days: Int, in_evening: Str = "lamp1=5", minutes: Int = 240
 }
 
 // A week of those, and another day's sun. It ends at 2027-01-13T18:00.
-fn live_until_the_eighth_dusk(in_evening: Str = "lamp1=5") {
+pub fn live_until_the_eighth_dusk(in_evening: Str = "lamp1=5") {
   live_full_sun_days(7, in_evening)
   live(720, "sun=400")
 }
@@ -109,13 +110,13 @@ fn live_midday_sun_days(days: Int, also_in_evening: Str = "") {
   }
 }
 
-fn switch_the_fan_off_for_two_hours() {
+pub fn switch_the_fan_off_for_two_hours() {
   _ = feed("2027-01-06T12:00 10 fan=15")
   expect ask("PRIORITY fan off 1 120") == "OK priority=off revision=1 left=120 then=low"
 }
 
 // The reply to `CUTOFFS fan` once that order has lapsed.
-fn afternoon_cutoffs() -> Text {
+pub fn afternoon_cutoffs() -> Text {
   "OK count=1\n2027-01-06T12:10 cause=order back=2027-01-06T14:10 priority=off demand=15.0"
     + " load=15.0 solar=0.0 charge=237.5 capacity=240.0 floor=48.0 reserve=39.6 held=0.0"
 }
@@ -259,31 +260,6 @@ test "no command works with the other caller's token, or with one that's nearly 
 }
 
 // ## The rest
-
-test "an order can be repeated, and a late one doesn't undo a newer one" {
-  with_server(() => {
-    for _ in 0..2 {
-      expect ask("PRIORITY tv off 1") == "OK priority=off revision=1"
-    }
-
-    expect ask("PRIORITY tv high 2") == "OK priority=high revision=2"
-    expect ask("PRIORITY tv off 1") == "ERR stale priority=high revision=2"
-    expect ask("PRIORITY tv low 4") == "ERR stale priority=high revision=2"
-    expect ask("PRIORITY fan high 2") == "ERR stale priority=low revision=0"
-  })
-}
-
-test "an order sets the outlet and the priority that it names, and no other" {
-  outlet = each("lamp1", "lamp2", "phone", "radio", "tv", "fan")
-  with_server(() => {
-    for index, priority in ["off", "low", "normal", "high"] {
-      setting = "priority={priority} revision={index + 1}"
-      expect ask("PRIORITY {outlet} {priority} {index + 1}") == "OK {setting}"
-      status = ask("STATUS")
-      expect status.contains("\n{outlet} power=on {setting} ") and status.count("revision=0") == 5
-    }
-  })
-}
 
 test "when two agents give an order at once, one is told that it's stale" {
   with_server(() => {
@@ -784,61 +760,6 @@ test "a page has as many cutoffs as fit in the datagram, beside its tag and any 
   })
 }
 
-test "the fan is off for an afternoon, and comes back by itself" {
-  with_server(() => {
-    switch_the_fan_off_for_two_hours()
-    live(119, "fan=15")
-    expect status_of("fan") == "fan power=cut priority=off revision=1 held=0.0 left=1 then=low"
-    expect ask("WHY fan").ends_with("It's still off, and its priority is off.")
-    live(1, "fan=15")
-    expect status_of("fan") == "fan power=cut priority=low revision=1 held=0.0"
-    expect ask("WHY fan").ends_with(
-      "It's still off, and its priority is low.\nThat order no longer holds. The battery now has"
-        + " 237.5 Wh, and keeps 87.6 Wh from this outlet, including 39.6 Wh for the lights."
-    )
-    live(1, "fan=15")
-    expect status_of("fan") == "fan power=on priority=low revision=1 held=0.0"
-    expect ask("CUTOFFS fan") == afternoon_cutoffs()
-    expect ask("PRIORITY fan normal 2") == "OK priority=normal revision=2"
-  })
-}
-
-test "an order lapses in the middle of a stretch" {
-  with_server(() => {
-    switch_the_fan_off_for_two_hours()
-    live(300, "fan=15")
-    expect ask("HISTORY").contains(" used=47.5 unmet=30.0 ")
-    expect ask("CUTOFFS fan") == afternoon_cutoffs()
-  })
-}
-
-test "a television that's raised for a match is cut only after it" {
-  is_raised = each(true, false)
-  with_server(() => {
-    for day in 6..=7 {
-      _ = feed("2027-01-0{day}T18:00 240 lamp1=5 phone=10")
-      live(480)
-      live(720, "sun=400")
-    }
-
-    if is_raised {
-      expect ask("PRIORITY tv high 1 120") == "OK priority=high revision=1 left=120 then=normal"
-      expect status_of("tv") == "tv power=on priority=high revision=1 held=0.0 left=120 then=normal"
-    }
-
-    live(180, "lamp1=5 tv=65")
-    if is_raised {
-      expect ask("CUTOFFS tv") == """
-        OK count=1
-        2027-01-08T20:01 cause=priority back=no priority=normal demand=65.0 load=70.0 solar=0.0 charge=98.7 capacity=239.9 floor=48.0 reserve=28.5 held=22.0
-        """
-      expect status_of("tv") == "tv power=cut priority=normal revision=1 held=11.0"
-    } else {
-      expect ask("CUTOFFS tv 2027-01-08T19:50").starts_with("OK count=1\n2027-01-08T19:50 ")
-    }
-  })
-}
-
 test "an order can be timed before the clock is set, and counts on across a crash" {
   with_server(() => {
     expect ask("PRIORITY lamp2 high 1 1440") == "OK priority=high revision=1 left=1440 then=normal"
@@ -849,92 +770,6 @@ test "an order can be timed before the clock is set, and counts on across a cras
       == "lamp2 power=on priority=high revision=1 held=0.0 left=1400 then=normal"
     live(1400)
     expect status_of("lamp2") == "lamp2 power=on priority=normal revision=1 held=0.0"
-  })
-}
-
-test "the level that an outlet already has can be timed" {
-  with_server(() => {
-    expect ask("PRIORITY tv normal 1 30") == "OK priority=normal revision=1 left=30 then=normal"
-  })
-}
-
-test "a timed order that's refused changes nothing" {
-  with_server(() => {
-    status = ask("STATUS")
-    for minutes in ["0", "1441", "1.5", "30 30", "-1", "+30", "soon", "99999999999999999999"] {
-      expect ask("PRIORITY tv high 1 {minutes}") == "ERR syntax"
-    }
-
-    expect exchange("feed", "{feed_token} 1 PRIORITY tv high 1 30") == "1 ERR denied\n"
-    for order in ["high 2 30", "normal 0 30"] {
-      expect ask("PRIORITY tv {order}") == "ERR stale priority=normal revision=0"
-    }
-
-    expect ask("STATUS") == status
-  })
-}
-
-test "a repeat of a timed order doesn't start its minutes again, even once they're up" {
-  with_server(() => {
-    switch_the_fan_off_for_two_hours()
-    live(20)
-    expect ask("PRIORITY fan off 1 120") == "OK priority=off revision=1 left=100 then=low"
-    for other in ["off 1", "off 1 100", "low 1", "high 1 120"] {
-      expect ask("PRIORITY fan {other}") == "ERR stale priority=off revision=1 left=100 then=low"
-    }
-
-    live(100)
-    expect ask("PRIORITY fan off 1 120") == "OK priority=low revision=1"
-    for other in ["off 1", "low 1", "low 1 120"] {
-      expect ask("PRIORITY fan {other}") == "ERR stale priority=low revision=1"
-    }
-
-    expect status_of("fan") == "fan power=on priority=low revision=1 held=0.0"
-  })
-}
-
-test "a timed order replaces another, whose level never comes back" {
-  minutes = each(30, 100, 200)
-  with_server(() => {
-    switch_the_fan_off_for_two_hours()
-    live(20)
-    setting = "priority=high revision=2 left={minutes} then=low"
-    expect ask("PRIORITY fan high 2 {minutes}") == "OK {setting}"
-    expect ask("PRIORITY fan off 1 120") == "ERR stale {setting}"
-    live(minutes - 1)
-    expect status_of("fan") == "fan power=on priority=high revision=2 held=0.0 left=1 then=low"
-    live(1)
-    expect status_of("fan") == "fan power=on priority=low revision=2 held=0.0"
-  })
-}
-
-test "an order with no end replaces a timed one, and is what the next goes back to" {
-  with_server(() => {
-    switch_the_fan_off_for_two_hours()
-    expect ask("PRIORITY fan off 2") == "OK priority=off revision=2"
-    live(200)
-    expect status_of("fan") == "fan power=on priority=off revision=2 held=0.0"
-    expect ask("PRIORITY fan high 3 1") == "OK priority=high revision=3 left=1 then=off"
-  })
-}
-
-test "a stretch that's repeated or out of turn takes none of an order's minutes" {
-  with_server(() => {
-    switch_the_fan_off_for_two_hours()
-    expect feed("2027-01-06T12:00 10 fan=15") == "OK clock=2027-01-06T12:10"
-    expect feed("2027-01-06T13:00 10") == "ERR turn clock=2027-01-06T12:10"
-    expect status_of("fan").ends_with(" left=120 then=low")
-  })
-}
-
-test "an outlet that was cut under a timed order doesn't wait for its 5% after the lapse" {
-  with_server(() => {
-    _ = ask("PRIORITY tv high 1 30")
-    _ = feed("2027-01-06T12:00 19 tv=500")
-    live(20, "tv=1")
-    expect ask("CUTOFFS tv").starts_with(
-      "OK count=1\n2027-01-06T12:18 cause=reserve back=2027-01-06T12:30 priority=high "
-    )
   })
 }
 
@@ -1079,24 +914,6 @@ test "only dusk brings back a lamp that has less than 30 minutes of its load to 
     expect ask("STATUS").contains(" charge=53.0 capacity=239.9 floor=48.0 ")
     live(10, "lamp1=20")
     expect back_from("lamp1", cut_at: "2027-01-07T03:36") == "2027-01-07T18:00"
-  })
-}
-
-test "a television that's raised for a match takes the phone with it when it's cut" {
-  is_raised = each(true, false)
-  with_server(() => {
-    live_until_the_eighth_dusk("lamp1=5 phone=5")
-    if is_raised { expect ask("PRIORITY tv high 1 240").starts_with("OK ") }
-    live(240, "lamp1=5 phone=5 tv=65")
-    if is_raised {
-      for outlet in ["tv", "phone"] {
-        cutoff = only_cutoff(outlet, at: "2027-01-13T20:26")
-        expect cutoff.contains(" cause=reserve ") and cutoff.contains(" load=75.0 ")
-      }
-    } else {
-      expect only_cutoff("tv", at: "2027-01-13T20:18").contains(" cause=priority ")
-      expect ask("CUTOFFS phone") == "OK count=0"
-    }
   })
 }
 
