@@ -93,6 +93,8 @@ pub fn a_usual_nights_light_lasts(
     }
 
     invariant asked >= 0 and 5 * (box.battery.charge - (light - asked)) >= box.battery.capacity
+
+    // Dusk waives the lamps' wait for a restart, and after that they're never cut.
     invariant if elapsed > 0 { not box.is_cut(:lamp1) and not box.is_cut(:lamp2) }
 
     if given.priorities[lamp1] != given.priorities[lamp2] or given.priorities[lamp1] is :off {

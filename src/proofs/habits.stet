@@ -26,8 +26,4 @@ pub proof fn light_adds_up(
 
 pub proof fn no_outlets_need_nothing(habits: Habits, kept: Int, from: NightHour) {
   claim if habits.is_usual_need(kept, [false; outlet_count], from) { kept == 0 }
-
-  prove every night in habits.nights {
-    still_to_come(night, [false; outlet_count], from, habits.tonight) == 0
-  }
 }
