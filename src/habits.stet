@@ -123,6 +123,13 @@ fn Habits.end_night(edit self) {
 // It has a tenth to spare.
 pub fn Habits.need(self, included: PerOutlet<Bool>, from: NightHour) -> Energy {
   claim @is_usual_need(result, included, from)
+  claim if included == [false; outlet_count] { result == 0 }
+
+  // Nothing is ahead of the most important outlets of each kind, so this saves much of the work.
+  if included == [false; outlet_count] {
+    proof no_outlets_need_nothing(self, from)
+    return 0
+  }
 
   week.usual_need(@nights, night => night.need(included, from, @tonight))
 }

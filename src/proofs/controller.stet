@@ -146,17 +146,6 @@ proof fn equal_lamps_hold_nothing(
   require priorities[lamp1] == priorities[lamp2]
   claim box.held_from(:lamp1, box.outlook(minute), minute, priorities) == 0
   claim box.held_from(:lamp2, box.outlook(minute), minute, priorities) == 0
-
-  // Nothing is ahead of either lamp, and the need of no outlets is 0.
-  prove every lamp: Outlet {
-    if lamp.is_lamp { box.need_ahead_of(lamp, minute, priorities) == 0 }
-  } by {
-    habits.no_outlets_need_nothing(
-      box.habits,
-      box.need_ahead_of(lamp, minute, priorities),
-      dark_hours_gone(minute),
-    )
-  }
 }
 
 proof fn lamps_are_not_short(

@@ -1,4 +1,4 @@
-// Lemmas for the proof that the lights last, which is in proofs/controller.stet.
+// Lemmas about the habits. The public ones are for the proof that the lights last.
 part of habits
 
 pub proof fn unused_light_is_kept(habits: Habits, kept: Int, from: NightHour, light: Int) {
@@ -24,6 +24,10 @@ pub proof fn light_adds_up(
   }
 }
 
-pub proof fn no_outlets_need_nothing(habits: Habits, kept: Int, from: NightHour) {
-  claim if habits.is_usual_need(kept, [false; outlet_count], from) { kept == 0 }
+proof fn no_outlets_need_nothing(habits: Habits, from: NightHour) {
+  claim habits.is_usual_need(0, [false; outlet_count], from)
+
+  prove every night in habits.nights {
+    still_to_come(night, [false; outlet_count], from, habits.tonight) == 0
+  }
 }
