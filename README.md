@@ -1,8 +1,10 @@
 # Solar home control box
-A UDP server that plays a household's solar controller, with a 50 W panel, a 240 Wh battery that ages, and six outlets. It learns what the household needs and how much sun to count on, cuts other outlets so that the lights last through the night and the morning, and tells a support agent why.
+When a customer says that the television went off early, a solar supplier's support agent asks the household's control box why. This program is a UDP server that plays that box, with a 50 W panel, a 240 Wh battery that ages, and six outlets.
+
+A *feed* tells the box how much sun there was and what each outlet asked for. The box learns what the household needs, and cuts other outlets so that the lights last through the night and the morning. The *support tools* change the outlets' priorities, and ask about cutoffs, past days, dust and wear.
 
 ## Try it
-In bash:
+This starts a box, feeds it an evening with two lamps and a television, and asks why the television went off. Run it in bash, from the top of the project. The first build takes about a minute.
 
     stet build
     export SUPPORT_TOKEN=support-0123456789 FEED_TOKEN=feed-0123456789abc
@@ -14,7 +16,7 @@ In bash:
     send $SUPPORT_TOKEN 2 WHY tv
     kill $!
 
-The box answers:
+After the build's own report, the box prints two warnings on standard error. One says that the data folder has no store yet, and the other that it knows of no backup. Both are harmless here. It then prints `ready` on standard output, which means that it's listening. The two replies follow:
 
     1 OK clock=2027-01-06T22:00
     2 OK cause=reserve
@@ -23,33 +25,55 @@ The box answers:
     With the outlets of its rank or higher, the load was 56.0 W.
     It's still off, and its priority is normal.
 
-Real tokens should be random. The box won't start unless they differ, and each has 16 to 1,000 bytes of UTF-8 and no white space. Nothing is encrypted, so keep the box on a private network.
+## Running a box
+`--listen` gives the address where requests arrive, and `--data` gives the folder in which the box saves everything, which is `data` by default. Only one box can use a folder at a time. A folder that any earlier release saved still opens.
+
+| Environment variable | What it does |
+|-|-|
+| `SUPPORT_TOKEN`, `FEED_TOKEN` | They're the two callers' tokens, and should be random. The box won't start unless they differ, and each has 16 to 1,000 bytes of UTF-8 and no white space |
+| `DATA_THERE=1` | It makes the box refuse to start if its data is missing. Set it after the first start |
+| `BACKUP_SENT` | It names the folder for the receipts of backups (`stet doc BACKUPS`). If the data needs no backup, `none` ends the warning |
+
+| Exit code | Meaning |
+|-|-|
+| 0 | The box was told to stop, by SIGTERM or SIGINT |
+| 2 | An option or an environment variable is missing or wrong |
+| 3 | Another box is using the data folder |
+| 4 | The data is damaged, or can't be read |
+| 1 | Something else failed. For example, the port is in use |
+
+Stet's runtime adds 101 for a panic outside any request, 102 for running out of memory, and 143 for a stop that interrupted a write.
 
 ## How it rations
-The outlets are `lamp1` and `lamp2`, and the optional `phone`, `radio`, `tv` and `fan`. Each has a priority of `high`, `normal`, `low` or `off`, and any lamp that isn't `off` outranks every optional outlet. Each minute, an outlet runs only if that leaves all of these in the battery, or leaves it full:
+The outlets are `lamp1` and `lamp2`, and the optional `phone`, `radio`, `tv` and `fan`. Each has a priority of `high`, `normal`, `low` or `off`. An outlet's *rank* goes by its priority, except that any lamp that isn't `off` outranks every optional outlet.
 
-| | What it is | Kept from |
-|-|-|-|
-| `floor` | a fifth of the battery's present capacity | every outlet |
-| `reserve` | `this_morning`, plus whatever of `night` + `morning` isn't covered by `counted` | optional outlets |
-| `held` | what outlets of a higher priority usually need in the dark until dawn, less the sun that's left for them | lower priorities of the same kind |
+### What it learns
+The box remembers seven nights (18:00 to 06:00), seven mornings (06:00 to 08:00) and seven days of sun (06:00 to 18:00). It learns from what every outlet asks for at night and the lamps ask for in the morning, even if they're off, and from all that the panel gives. As each night, morning or day ends, it replaces the oldest. But a night on which the lamps together asked for under 2 Wh is ignored, so that someone who looks in doesn't erase the habits of a family that's away.
 
-Those come from what the box has learned:
+A *usual* need is the second highest of the seven, plus a tenth. A need *by the hour* is what was asked for in the present hour and those still to come, less what each outlet has already asked for of its share of this hour. From those the box works out four figures, which OUTLOOK shows:
 
-| | What it is |
-|-|-|
-| `night` | what the lamps usually need from now until 06:00, or by day from 18:00 to 06:00. Light that hasn't been used in its usual hours stays in it until 06:00 |
-| `morning` | what they usually need from 06:00 to 08:00 |
-| `this_morning` | what's still to come of that today. Outside those hours it's 0 |
-| `counted` | three quarters of the least that the panel gave from the end of this minute until 18:00, on any of the last seven days. The present hour counts by its minutes left. At night it's 0 |
+- `night` is the lamps' usual need from now until 06:00, or by day for all of the coming night. Light that isn't used in its usual hours stays in it. That is, each remembered night counts as its need by the hour, or as all of its light less what the lamps have asked for tonight, whichever is more.
+- `morning` is the lamps' usual need for a whole morning.
+- `this_morning` is their usual need by the hour for the rest of this morning. Outside the morning it's 0.
+- `counted` is the sun that the box counts on. It's three quarters of the least that the panel gave, on any of the seven days, from the end of this minute until 18:00. The present hour counts by its minutes left. At night it's 0.
 
-The usual need is the second highest of the last seven nights or mornings, plus a tenth. Any `counted` that's left after covering `night` + `morning` comes off each optional outlet's `held`, and all of it comes off a lamp's.
+### What it keeps
+The box keeps three amounts of energy in the battery, which STATUS shows:
 
-**A night on which the lamps together asked for under 2 Wh is ignored,** so that someone who looks in doesn't erase the habits of a family that's away. A visitor who uses more still does, and a household that always uses less teaches the box nothing about its nights.
+- The `floor` is a fifth of the battery's present capacity. It's kept from every outlet.
+- The `reserve` is for the lights, and is kept from the optional outlets. It's `this_morning`, plus whatever of `night` + `morning` isn't covered by `counted`.
+- What's `held` from an outlet is for those of its own kind, lamps or optional, that have a higher priority. It's their usual need by the hour for the rest of the night, or by day for all of it. All of `counted` comes off a lamp's `held`, and what's left of it after covering `night` + `morning` comes off an optional outlet's.
 
-**A day that's duller than the one counted on can leave the night short,** since the outlets may already have used what the sun was to put back.
+### When an outlet is cut
+Each minute, an outlet gets all that it asks for or nothing. It's judged by its `load`, which is what all the outlets of its rank or higher ask for, even those that are cut. So a small radio goes off with the television. It's cut if any of these is true, and for no other reason:
 
-An outlet that was cut comes back once there's 5% of the battery to spare. In a minute in which a lamp asks for power, 30 minutes of that minute's `load` is enough too. At 18:00 a lamp doesn't wait at all, so it can use whatever the day has saved. NOTES.md has the finer rules.
+- Its priority is `off`.
+- The load would leave the battery neither full nor with all that's kept from the outlet.
+- An outlet of a higher rank asks for power and is refused.
+
+So that it doesn't flicker, an outlet that was cut comes back only once the load would also leave 5% of the battery to spare, or leave it full. For a lamp that asks for power, 30 minutes of the load to spare is enough too. There's no such wait for a lamp at 18:00, or for an outlet whose priority isn't the one that it was cut under.
+
+NOTES.md has the finer rules.
 
 ## The protocol
 A request is one datagram, `TOKEN TAG COMMAND`, and its reply is one too, `TAG OK …` or `TAG ERR word`. Each has at most 1,200 bytes. The tag is any number of up to 12 digits. A datagram of another shape gets no reply. If a reply doesn't come, send the same request again, which is always safe.
@@ -58,7 +82,7 @@ Times are local, as in `2027-01-06T18:00`, and dates are as in `2027-01-06`. Pow
 
 **With FEED_TOKEN**
 
-`RUN TIME MINUTES [sun=N] [OUTLET=WATTS]… [wiped]` runs the box for 1 to 1,440 minutes. `sun` is in W/m², up to 1,500, and an outlet may ask for up to 500 W, with up to three decimals. What's left out is 0. `wiped` says that the panel was just cleaned. The first RUN sets the clock, and each later one has to start where the last one ended.
+`RUN TIME MINUTES [sun=N] [OUTLET=WATTS]… [wiped]` runs the box for 1 to 1,440 minutes. `sun` is in W/m², up to 1,500, and an outlet may ask for up to 500 W, with up to three decimals. What's left out is 0. `wiped` says that the panel was cleaned just before the first minute. The first RUN sets the clock, and each later one has to start where the last one ended.
 
 **With SUPPORT_TOKEN**
 
@@ -72,11 +96,9 @@ Times are local, as in `2027-01-06T18:00`, and dates are as in `2027-01-06`. Pow
 | `HISTORY [DATE]` | Lists up to seven days, newest first |
 | `HEALTH [DATE]` | Calls the panel `good`, `dusty` or `unknown`, and the battery `good`, `worn` or `unknown`, with the evidence |
 
-With MINUTES, from 1 to 1,440, a PRIORITY holds for that many of the minutes that are run, whether or not the outlet asks for power. Then it lapses, even in the middle of a RUN, and the outlet goes back to its last priority that had no end. The revision stays as it is. A newer order for the outlet replaces a timed one. While a priority is timed, its line of STATUS and the replies to PRIORITY end with the minutes still to run, and the priority that follows:
+With MINUTES, from 1 to 1,440, a PRIORITY holds for that many of the minutes that are run, whether or not the outlet asks for power. Then it lapses, even in the middle of a RUN, and the outlet goes back to its last priority that had no end. The revision stays as it is. A newer order for the outlet replaces a timed one, which never resumes. While a priority is timed, its line of STATUS and the replies to PRIORITY end with the minutes still to run, and the priority that follows:
 
     fan power=cut priority=off revision=1 held=0.0 left=120 then=low
-
-**An outlet that's raised to `high` shares the phone's rank, and is cut with it.** So raising the television for a match can cost the phone the rest of its evening.
 
 If a list goes on, its first line has `next=`, which is the TIME or DATE to ask for next. These are lines of CUTOFFS, HISTORY and HEALTH:
 
@@ -85,7 +107,7 @@ If a list goes on, its first line has `next=`, which is the TIME or DATE to ask 
     panel verdict=good percent=99 since=2027-01-08 gave=398.4 expected=400.0
     battery verdict=good percent=100 since=2027-01-06 gave=60.0 gauge_fell=25% holds=240.0
 
-A cutoff's `cause` is `floor`, `reserve`, `priority` (it would have used what's `held`), `outranked` (by the outlet that `waiting=` names) or `order`. Its `demand` is the outlet's own, and `load` adds the others of its rank or higher. If the box was counting on any sun, the line ends with that, as in `counted=90.0`. Unless the cause is `order`, WHY gives that too, and the load if it was more than the demand. A day's `solar` includes what a full battery spilled, and `unmet` is what was asked of outlets that were off.
+A cutoff's `cause` is `floor`, `reserve`, `priority` (it would have used what's `held`), `outranked` (by the outlet that `waiting=` names) or `order`. Its `demand` is what the outlet itself asked for. If the box was counting on any sun, the line ends with that, as in `counted=90.0`. Unless the cause is `order`, WHY gives that too, and the load if it was more than the demand. A day's `solar` includes what a full battery spilled, and `unmet` is what was asked of outlets that were off.
 
 If an order cut an outlet that's still off, and its priority is no longer `off`, WHY ends with the figures behind STATUS. What's kept is `floor` + `reserve` + `held`, and for a lamp the reserve is left out:
 
@@ -99,65 +121,58 @@ If an order cut an outlet that's still off, and its priority is no longer `off`,
 | `stale` | The PRIORITY has the wrong revision. The reply gives the present setting |
 | `down` | The box has a fault, such as a full disk. A change may or may not have been saved, so send it again |
 
-## Upgrades and backups
-Data from every earlier release opens. What release fc1d50f or an earlier one measured of the battery's discharge isn't evidence of wear, since its gauge was too coarse. So after such an upgrade, the battery is `unknown` until the gauge has fallen by 20% in all.
+## Limits that an agent should know
+**A lamp can still go dark.**
+- A day that's duller than the one counted on can leave the night short, since the outlets may already have used what the sun was to put back.
+- Nothing is kept for a lamp that's used between 08:00 and 18:00, or for more light than usual. In the morning, each hour's share of the reserve is given up when that hour ends, even if it wasn't used.
+- If the lamps have different priorities, one can be cut for the other's usual hours, since the box can't know that the other won't be wanted. Say that lamp1 is `high` and usually takes 5 W from 18:00 to 22:00, and that tonight lamp2 does so instead, beside a 60 W television. Then lamp2 is dark from 20:57 to 21:00, while 11 Wh is `held` for lamp1.
+- A late night that comes once a week is never learned, since the highest of the seven doesn't count.
+- A household that always uses under 2 Wh of light teaches the box nothing about its nights. A visitor who uses more than that can erase the habits of a family that's away.
 
-**Two things from before this release can still call a good battery worn.** One is evidence that's already saved with a cutoff, which WHY gives for good. The other is a day of fc1d50f or earlier that a release in between has saved again, by running more of that day or by rewriting its journal. Such a day can't be told apart, so it counts for as long as it's one of the seven that are examined.
+**An order or an answer can surprise you.**
+- An optional outlet that's raised to `high` shares the phone's rank, and is cut with it. So raising the television for a match can cost the phone the rest of its evening.
+- What WHY says is kept from an outlet leaves out the wait to come back, so an outlet can be off with more than that in the battery.
 
-**Stop the box before you restore a backup.** If its folder is replaced while it runs, it can confirm a change and then lose it.
+**Old data can misjudge the battery.** The gauge of release fc1d50f and those before it was too coarse, so from release dbc64cb on, what they measured isn't evidence of wear.
+- After an upgrade from one of them, the battery is `unknown` until the gauge has fallen by 20% in all.
+- Evidence that a release before dbc64cb saved with a cutoff can call a good battery worn, and WHY goes on giving it.
+- So can a day with the coarse gauge that a release between those two saved again, by running more of that day or by rewriting its journal. Such a day can't be told apart, so it counts for as long as it's one of the seven that are examined.
+
+**The box depends on its surroundings.**
+- Nothing is encrypted, so keep the box on a private network.
+- Stop the box before you restore a backup. If its folder is replaced while it runs, it can confirm a change and then lose it.
+- If the journal in its data folder has been cut short, the box can start without changes that it had confirmed, and only its log says so.
 
 ## What's proved
-For any sunshine, usage and priorities:
+`stet prove` proves these for any sunshine, usage and priorities.
 
-**The lights and the floor**
-- The battery never goes below a fifth of its capacity, and whatever the outlets get comes out of it or the panel.
-- A minute in which an optional outlet runs ends with the lighting reserve whole, or the battery full.
-- The reserve and `held` follow from `night`, `morning`, `this_morning` and `counted` as described above.
-- If the reserve is whole at dusk, and the lamps share a priority that isn't `off`, they get all that they ask for until that comes to more than a usual night's light. That's so at any hours, and whatever the optional outlets do, as long as the battery can hold that much above its floor. A usual night is the second highest of the seven.
-- A remembered night's need *by the hour* is what was asked for from this hour until dawn. What an outlet has already asked for in this hour is taken off its share of the hour. By day, it covers the whole night.
-- For `night`, each remembered night counts as the larger of the lamps' need by the hour, and all that they asked for on that night less all that they've asked for tonight. `night` is the second highest of those seven, plus a tenth.
-- The need behind `held` goes just by the hour, for the outlets of a higher priority. So do `this_morning` and `morning`, from the seven remembered mornings, and `morning` is always the whole of one. Each is the second highest of seven, plus a tenth.
-- `counted` is three quarters of the least that the seven remembered days gave in the time left, taking each hour's sun as evenly spread. It's 0 at night.
-- The box learns from what every outlet asks for at night and the lamps ask for in the morning, even if they're off, and from all that the panel gives by day. So no order changes `counted` or the reserve, then or later.
-- Each day and each morning replaces the oldest that's remembered. A night does so only if the lamps together asked for at least 2 Wh.
+**The battery and the lights**
+- The box learns, keeps, cuts and restores just as "How it rations" says. So the battery never goes below its floor, and an optional outlet never runs unless it leaves the reserve whole or the battery full.
+- Whatever the outlets get comes out of the battery or the panel.
+- No order changes the reserve or the sun that's counted on, then or later.
 - If an optional outlet last ran in a minute between 08:00 and 18:00, the sun counted on then arrives, and no lamp is used meanwhile, the night begins with its reserve whole or the battery full.
+- If the reserve is whole at dusk, and the lamps share a priority that isn't `off`, they get all that they ask for, up to the light of the second highest of the seven nights. That's so at any hours, and whatever the optional outlets do, as long as the battery can hold that much above its floor.
 
-**Cutoffs**
-- An outlet gets all that it asks for unless it's cut, and none runs while a more important one is refused.
-- An outlet is off only while it's switched off, or energy is short, or a more important one is being refused. It never runs in those cases.
-- Energy is short if there's too little for the outlet together with all others of its rank or higher, even those that are cut. So a small radio goes off with the television.
-- For an outlet that's cut, energy stays short until there's 5% of the battery to spare, or the battery would be left full. For a lamp that asks for power, 30 minutes of the `load` is enough too. That wait is waived for a lamp at 18:00, and for an outlet whose priority isn't the one that it was cut under.
-- A lamp that asks for power is never refused with half an hour's `load` to spare above the floor and its `held`, unless it's switched off or a more important lamp is being refused.
-- A cutoff is added to the record in just the minute that the outlet goes off, under that outlet and minute. Every figure of its reading is that minute's, and its cause agrees with them.
+**The records**
+- A cutoff is recorded once, under the outlet and the minute in which it went off. Every figure of its reading is that minute's, and its cause agrees with them.
 - No request changes or removes the record of a cutoff, or the evidence that was saved with it.
-- An outlet that's on has as many restarts on record as cutoffs, and one that's off has one fewer. That each restart is shown with the right cutoff and time is only tested.
-
-**Timed orders**
-- Unless a newer order replaces it, a timed order holds for exactly its minutes, and then the outlet has its last priority that had no end. That's so however the feed splits, repeats or reorders its RUNs.
-- Once its minutes are up, a timed order's level has no more say over the outlet's priority, whatever orders came since. If it replaced an earlier timed order, that one doesn't resume, even if it had minutes left.
+- An outlet that's on has as many restarts on record as cutoffs, and one that's off has one fewer.
 
 **Requests**
-- The first RUN is accepted, and so is any that starts at the box's clock. Each of its minutes is run once, with its sun and usage, and the priorities in force in that minute.
-- A PRIORITY with the next revision is saved, and changes nothing else.
-- Any other RUN or PRIORITY, whether repeated, late or early, leaves all of the saved data as it was.
-- A wipe cleans the panel, and changes nothing else in the box. That it comes before its RUN's first minute is only tested.
-- No request sets the clock back, skips a minute or a revision, or miscounts the minutes that are run. Only a RUN of the next minutes changes the battery, what the box has learned, or its records.
-- The saved data is read or changed only for a RUN whose token matched the feed's, or another command whose token matched the support tools'. What anyone else is told doesn't depend on it.
+- A RUN that's the first, or starts at the box's clock, has each of its minutes run once, with its sun and usage and the priorities then in force. Nothing else changes the clock, the battery, what the box has learned, or its records. A wipe only cleans the panel.
+- A PRIORITY with the next revision is saved, and changes nothing else. Any other RUN or PRIORITY, whether repeated, late or early, leaves all of the saved data as it was.
+- Unless a newer order replaces it, a timed order holds for exactly its minutes, however the feed splits, repeats or reorders its RUNs. The outlet then has its last priority that had no end, and the order has no more say.
+- The saved data is read or changed only for a request that has the right token. What anyone else is told doesn't depend on it.
 
-### Where the proofs stop
-- They cover who may make a request, and what it does to the saved data. Reading a request and passing it on to those rules is only tested. So is what a reply says, including which records it lists.
-- They take the store on trust, and say nothing of how long a reply takes.
-- They're about requests that finish, and don't rule out a panic. One that panics saves nothing.
-- **The lights are proved to last only for a usual night that begins with its reserve.** A lamp can still go dark if the day was duller, if a lamp was used by day, if the lights need more than usual, or if energy is `held` for the other lamp. In the morning, each hour's share of the reserve is given up when that hour ends, even if it wasn't used.
+The proofs take the store on trust, and say nothing of how long a reply takes. They're about requests that finish, and don't rule out a panic. A request that panics saves nothing.
 
-## What's checked or tested
 Six of the proved rules are also checked at every change, and nothing is saved if one is broken. They are that a cutoff's record never changes, that the restarts add up, that the clock never goes back, that each minute is counted once, that only the next RUN changes the battery and the records, and that no revision is skipped.
 
-The rest is only tested:
-- that the usual lights last at their usual hours if the lamps have different priorities, that the morning's lamp is kept, and what a new box assumes
-- that a page of cutoffs has as many as fit
-- what the panel gives, and how fast dust gathers and the battery ages
-- the `left=` and `then=` of replies, that STATUS and WHY go by the priority in force, and what WHY adds once an order has ended
-- the histories, the evidence of dust and wear, that the first releases' discharges are left out of it, and that WHY uses the evidence that there was at the cutoff
-- that confirmed changes survive crashes and power failures, and that requests can arrive at the same time
-- reading the tokens at startup and refusing unfit or equal ones, and that other users of the machine can't read the data
+## What's only tested
+`stet test --scripts` tests the rest, which isn't proved:
+- **Requests and replies.** That covers reading a request and passing it on to the proved rules, and that a wipe comes before its RUN's first minute. It also covers all that a reply says, such as which records it lists, how many fit on a page, which restart goes with a cutoff, and what STATUS and WHY say of orders.
+- **The other lights.** The tests check that the usual lights last at their usual hours if the lamps have different priorities, that the morning's lamp lasts, and what a new box assumes.
+- **The panel and the battery.** The tests check what the panel gives, and how fast dust gathers and the battery ages.
+- **Histories and evidence.** The tests check each day's figures and the evidence of dust and wear, that the coarse gauge is left out of it, and that WHY uses the evidence that there was at the cutoff.
+- **Failures and races.** The tests check that confirmed changes survive crashes and power failures, and that requests can arrive at the same time.
+- **Starting.** The tests check that unfit or equal tokens are refused, that a second box can't use the same folder, and that other users of the machine can't read the data.

@@ -38,8 +38,7 @@ fn serve_until_stopped(address: net.Address, tokens: access.Tokens) {
   }
 }
 
-// The exit code is 2 for a bad setting, 3 if the data is in use, 4 if it's damaged, and 1 for any
-// other failure.
+// README.md gives the exit codes, most of which come from the libraries' failures.
 fn main() {
   system.private_file_modes()  // A household's habits aren't for this machine's other users.
   options = cli.read<Options>("solarbox")
