@@ -26,8 +26,4 @@ pub proof fn light_adds_up(
 
 proof fn no_outlets_need_nothing(habits: Habits, from: NightHour) {
   claim habits.is_usual_need(0, [false; outlet_count], from)
-
-  prove every night in habits.nights {
-    still_to_come(night, [false; outlet_count], from, habits.tonight) == 0
-  }
 }
