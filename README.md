@@ -65,7 +65,7 @@ The box keeps three amounts of energy in the battery, which STATUS shows:
 - What's `held` from an outlet is for those of its own kind, lamps or optional, that have a higher priority. It's their usual need by the hour for the rest of the night, or by day for all of it. All of `counted` comes off a lamp's `held`, and what's left of it after covering `night` + `morning` comes off an optional outlet's.
 
 ### When an outlet is cut
-Each minute, an outlet gets all that it asks for or nothing. It's judged by its `load`, which is what all the outlets of its rank or higher ask for, even those that are cut. So a small radio goes off with the television. It's cut if any of these is true, and for no other reason:
+Each minute, an outlet gets all that it asks for or nothing. It's judged by its `load`, which is what all the outlets of its rank or higher ask for, even those that are cut. So a small radio goes off with the television. An outlet that asks for power is cut if any of these is true, and for no other reason:
 
 - Its priority is `off`.
 - The load would leave the battery neither full nor with all that's kept from the outlet.
@@ -147,7 +147,7 @@ If an order cut an outlet that's still off, and its priority is no longer `off`,
 `stet prove` proves these for any sunshine, usage and priorities.
 
 **The battery and the lights**
-- The box learns, keeps, cuts and restores just as "How it rations" says. So the battery never goes below its floor, and an optional outlet never runs unless it leaves the reserve whole or the battery full.
+- The box learns, keeps energy and gives or refuses power just as "How it rations" says. So the battery never goes below its floor, and an optional outlet never runs unless it leaves the reserve whole or the battery full.
 - Whatever the outlets get comes out of the battery or the panel.
 - No order changes the reserve or the sun that's counted on, then or later.
 - If an optional outlet last ran in a minute between 08:00 and 18:00, the sun counted on then arrives, and no lamp is used meanwhile, the night begins with its reserve whole or the battery full.
@@ -171,7 +171,7 @@ Six of the proved rules are also checked at every change, and nothing is saved i
 ## What's only tested
 `stet test --scripts` tests the rest, which isn't proved:
 - **Requests and replies.** That covers reading a request and passing it on to the proved rules, and that a wipe comes before its RUN's first minute. It also covers all that a reply says, such as which records it lists, how many fit on a page, which restart goes with a cutoff, and what STATUS and WHY say of orders.
-- **The other lights.** The tests check that the usual lights last at their usual hours if the lamps have different priorities, that the morning's lamp lasts, and what a new box assumes.
+- **The rest of the rationing.** The tests check that the usual lights last at their usual hours if the lamps have different priorities, and that the morning's lamp lasts. They also check what a new box assumes, and that a cut outlet waits to come back even while it asks for nothing.
 - **The panel and the battery.** The tests check what the panel gives, and how fast dust gathers and the battery ages.
 - **Histories and evidence.** The tests check each day's figures and the evidence of dust and wear, that the coarse gauge is left out of it, and that WHY uses the evidence that there was at the cutoff.
 - **Failures and races.** The tests check that confirmed changes survive crashes and power failures, and that requests can arrive at the same time.

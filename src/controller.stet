@@ -74,6 +74,7 @@ pub fn Controller.outlook(self, minute: Minute) -> Outlook {
   }
 }
 
+// The minute's reserve, for the claims and the tests. `situation` has it from the same outlook.
 pub fn Controller.lighting_reserve(self, minute: Minute) -> Energy {
   spec outlook = @outlook(minute)
   spec lights = outlook.night + outlook.morning

@@ -1,5 +1,5 @@
-// The rules that `Controller.step` claims of every minute, and the terms that they use. They're
-// written apart from the code that they check, and must never share its arithmetic.
+// The rules that `Controller.step` claims of every minute, and the terms that they use. Never merge
+// one with the code that it checks, or one slip would change both.
 part of controller
 
 // The box before a step, the step's arguments and its result. A rule's `after` is the box
