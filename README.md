@@ -16,7 +16,7 @@ This starts a box, feeds it an evening with two lamps and a television, and asks
     send $SUPPORT_TOKEN 2 WHY tv
     kill $!
 
-After the build's own report, the box prints two warnings on standard error. One says that the data folder has no store yet, and the other that it knows of no backup. Both are harmless here. It then prints `ready` on standard output, which means that it's listening. The two replies follow:
+After the build's own report, the box prints two warnings on standard error. One says that the data folder has no store yet, and the other that it knows of no backup. Both are harmless here. It then prints `ready` on standard output, which means that it's listening, and logs that it has made a new journal. The two replies follow:
 
     1 OK clock=2027-01-06T22:00
     2 OK cause=reserve
